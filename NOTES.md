@@ -1,0 +1,23 @@
+# Notes
+
+## Open questions about the spec
+- **What if a need is already met, or already impossible, when it's registered?** No write could
+  settle it, so `register` answers at once and issues no ticket.
+- **Is a second write of the same value a conflict?** It's taken as a job's retry: it's accepted,
+  changes nothing and settles nothing.
+- **Can a failed cell be filled later?** No. Readers may have been told that their need is
+  impossible, so a failure is as final as a value.
+- **Which positions hold up a reader who needs any few cells of a range?** Each missing position in
+  the range counts that reader once, though the reader doesn't need them all.
+
+## Rules that must always hold
+1. A filled cell never changes, and a write of a different value to it is refused. A failed cell
+   stays failed.
+2. A reader is told by the very write that completes their ticket, or the very failure that makes it
+   impossible: never sooner, and never later.
+3. No ticket is settled twice.
+4. Tickets that are settled together come back in the order they were registered.
+5. A call that's refused changes nothing.
+6. The report of what's holding readers up names only missing positions, with their true counts,
+   worst first.
+7. A write doesn't check every waiter.
