@@ -3,6 +3,11 @@
 
 pub module
 
+import ./index/blocks { Block }
+import ./index/countdown { Countdown }
+
+part needs
+
 // A cell starts out missing, and can change once.
 pub type State = missing | filled | failed
 
@@ -27,11 +32,35 @@ WriteError is Shown {
   }
 }
 
-pub type WriteOnceArray<T: Owned> { cells: List<Cell<T>> }
+// Stands for one waiting reader. An array numbers its tickets from 0 as they're registered, and
+// never reuses a number. Nothing ties a ticket to its array, so use it only with the one that
+// issued it.
+pub type Ticket { pub readonly number: Int }
+
+Ticket is Equal, Ordered
+
+// What `register` found. Only a reader who has to wait gets a ticket.
+pub type Registration = ready | impossible | waiting(Ticket)
+
+pub type WriteOnceArray<T: Owned> {
+  cells: List<Cell<T>>,
+  // By ticket number. Each of these has a watch in both countdowns, and the first to end settles
+  // it.
+  waiting: Map<Int, Need>,
+  fills: Countdown,
+  failures: Countdown,
+  tickets_issued: Int,
+}
 
 // Makes an array of missing cells, at positions 0 to size - 1.
 pub fn WriteOnceArray.new(size: Size) -> WriteOnceArray<T> {
-  WriteOnceArray { cells: List.filled_by(size, _ => Cell<T>.missing) }
+  WriteOnceArray {
+    cells: List.filled_by(size, _ => Cell<T>.missing),
+    waiting: Map(),
+    fills: Countdown.new(size),
+    failures: Countdown.new(size),
+    tickets_issued: 0,
+  }
 }
 
 pub fn WriteOnceArray.size(self) -> Size { @cells.size }
@@ -44,27 +73,68 @@ pub fn WriteOnceArray.get(self, position: Int) -> read T? {
   if @cells.get(position) is some(:filled(value)) { value } else { none }
 }
 
-// Fills a cell. Writing an equal value again does nothing, so a job can safely be run twice.
-pub fn WriteOnceArray.write<T: Owned + Equal>(edit self, position: Int, take value: T)
-    fails WriteError {
+// The number of tickets that are waiting.
+pub fn WriteOnceArray.waiting_count(self) -> Size { @waiting.size }
+
+// What a ticket is waiting for, or none if it's no longer waiting.
+pub fn WriteOnceArray.waiting_for(self, ticket: Ticket) -> read Need? {
+  @waiting.get(ticket.number)
+}
+
+// Issues a ticket for a need, unless the cells have already decided it.
+pub fn WriteOnceArray.register(edit self, take need: Need) -> Registration fails NeedError {
+  goal = need.goal(@cells.size)
+  if goal.width - @fills.unmarked_in(goal.cover) >= goal.count { return :ready }
+  if @failures.unmarked_in(goal.cover) < goal.count { return :impossible }
+
+  number = @tickets_issued
+  @tickets_issued += 1
+  @waiting[number] = need
+  @fills.watch(number, goal.cover, spare: goal.width - goal.count)
+  @failures.watch(number, goal.cover, spare: goal.count - 1)
+  :waiting(Ticket { number })
+}
+
+// Fills a cell, and returns the tickets that this satisfies, in the order they were registered.
+// Writing an equal value again does nothing, so a job can safely be run twice.
+pub fn WriteOnceArray.write<T: Owned + Equal>(
+  edit self,
+  position: Int,
+  take value: T,
+) -> List<Ticket> fails WriteError {
   match @cells.get(position) {
     none => fail :out_of_bounds(position)
     some(:failed) => fail :already_failed(position)
-    some(:filled(held)) => if held == value { return } else { fail :already_filled(position) }
+    some(:filled(held)) => if held == value { return [] } else { fail :already_filled(position) }
     some(:missing) => {}
   }
 
   @cells[position] = :filled(value)
+  satisfied = @fills.mark(position)
+  @settle(satisfied)
 }
 
-// Records that a cell will never be filled. Marking it again does nothing.
-pub fn WriteOnceArray.mark_failed(edit self, position: Int) fails WriteError {
+// Records that a cell will never be filled, and returns the tickets that this makes impossible, in
+// the order they were registered. Marking it again does nothing.
+pub fn WriteOnceArray.mark_failed(edit self, position: Int) -> List<Ticket> fails WriteError {
   match @state(position) {
     none => fail :out_of_bounds(position)
     some(:filled) => fail :already_filled(position)
-    some(:failed) => return
+    some(:failed) => return []
     some(:missing) => {}
   }
 
   @cells[position] = :failed
+  impossible = @failures.mark(position)
+  @settle(impossible)
+}
+
+fn WriteOnceArray.settle(edit self, numbers: [Int]) -> List<Ticket> {
+  for number in numbers {
+    @waiting.swap_remove(number)
+    @fills.forget(number)
+    @failures.forget(number)
+  }
+
+  numbers.map(number => Ticket { number })
 }

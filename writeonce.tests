@@ -1,7 +1,7 @@
 test "cells can be filled in any order" {
   var array = WriteOnceArray<Text>.new(3)
-  array.write(2, "c")
-  array.write(0, "a")
+  expect array.write(2, "c") == []
+  expect array.write(0, "a") == []
   expect array.size() == 3
   expect array.get(0) == "a" and array.get(1) is none and array.get(2) == "c"
   expect array.state(0) == :filled and array.state(1) == :missing
@@ -9,8 +9,8 @@ test "cells can be filled in any order" {
 
 test "a filled cell takes the same value again, and nothing else" {
   var array = WriteOnceArray<Text>.new(1)
-  array.write(0, "first")
-  array.write(0, "first")
+  expect array.write(0, "first") == []
+  expect array.write(0, "first") == []
   expect array.write(0, "second") fails :already_filled(0)
   expect array.mark_failed(0) fails :already_filled(0)
   expect array.get(0) == "first"
@@ -18,15 +18,15 @@ test "a filled cell takes the same value again, and nothing else" {
 
 test "a value that's equal but not the same doesn't replace the first" {
   var array = WriteOnceArray<F64>.new(1)
-  array.write(0, 0.0)
-  array.write(0, -0.0)
+  expect array.write(0, 0.0) == []
+  expect array.write(0, -0.0) == []
   expect (try array.get(0)).bits() == 0
 }
 
 test "a failed cell stays failed" {
   var array = WriteOnceArray<Text>.new(1)
-  array.mark_failed(0)
-  array.mark_failed(0)
+  expect array.mark_failed(0) == []
+  expect array.mark_failed(0) == []
   expect array.write(0, "late") fails :already_failed(0)
   expect array.state(0) == :failed and array.get(0) is none
 }
@@ -37,4 +37,76 @@ test "a position outside the array is refused" {
   expect array.write(position, "a") fails :out_of_bounds(_)
   expect array.mark_failed(position) fails :out_of_bounds(_)
   expect array.state(position) is none and array.get(position) is none
+}
+
+fn wait(edit array: WriteOnceArray<Int>, need: Need) -> Ticket {
+  :waiting(ticket) = array.register(need) else panic("the need is already decided")
+  ticket
+}
+
+test "a range is satisfied by the write that fills its last gap, and only once" {
+  var array = WriteOnceArray<Int>.new(5)
+  ticket = wait(edit array, :range(1, 4))
+  for position in [3, 0, 1, 1, 4] { expect array.write(position, 7) == [] }
+  expect array.waiting_for(ticket) == :range(1, 4) and array.waiting_count() == 1
+  expect array.write(2, 7) == [ticket]
+  expect array.write(2, 7) == []
+  expect array.waiting_for(ticket) is none and array.waiting_count() == 0
+}
+
+test "a list of positions may be unsorted and have repeats" {
+  var array = WriteOnceArray<Int>.new(5)
+  ticket = wait(edit array, :positions([4, 0, 4]))
+  expect array.write(4, 7) == []
+  expect array.mark_failed(2) == []
+  expect array.write(0, 7) == [ticket]
+}
+
+test "any two of four survives two failures, but not three" {
+  var array = WriteOnceArray<Int>.new(4)
+  ticket = wait(edit array, :any_of(count: 2, from: 0, to: 4))
+  expect array.mark_failed(0) == []
+  expect array.write(1, 7) == []
+  expect array.mark_failed(2) == []
+  var unlucky = copy array
+  expect array.write(3, 7) == [ticket]
+  expect unlucky.mark_failed(3) == [ticket]
+}
+
+test "tickets that are settled together come back in registration order" {
+  var array = WriteOnceArray<Int>.new(8)
+  needs: List<Need> = [:range(0, 8), :positions([5]), :any_of(4, 4, 8), :range(5, 6), :range(0, 8)]
+  tickets = needs.map(need => wait(edit array, need))
+  for position in [0, 1, 2, 3, 4, 6, 7] { expect array.write(position, 7) == [] }
+  settled = if each(true, false) { array.write(5, 7) } else { array.mark_failed(5) }
+  expect settled == tickets and settled.is_sorted()
+}
+
+test "a need that's already decided gets no ticket" {
+  var array = WriteOnceArray<Int>.new(3)
+  _ = array.write(0, 7)
+  _ = array.mark_failed(1)
+  expect array.register(:range(0, 1)) == :ready
+  expect array.register(:any_of(1, 0, 3)) == :ready
+  expect array.register(:positions([2, 1])) == :impossible
+  expect array.register(:any_of(3, 0, 3)) == :impossible
+  expect array.waiting_count() == 0
+}
+
+test "a need for nothing is ready, even in an empty array" {
+  var array = WriteOnceArray<Int>.new(each(0, 2))
+  expect array.register(:range(0, 0)) == :ready
+  expect array.register(:positions([])) == :ready
+  expect array.register(:any_of(0, 0, array.size())) == :ready
+}
+
+test "a need that makes no sense is refused" {
+  var array = WriteOnceArray<Int>.new(3)
+  expect array.register(:range(2, 1)) fails :bad_range(2, 1)
+  expect array.register(:range(0, 4)) fails :bad_range(0, 4)
+  expect array.register(:any_of(1, Int.min_value(), Int.max_value())) fails :bad_range(_, _)
+  expect array.register(:positions([0, 3])) fails :out_of_bounds(3)
+  expect array.register(:any_of(3, 0, 2)) fails :bad_count(3)
+  expect array.register(:any_of(-1, 0, 2)) fails :bad_count(-1)
+  expect array.waiting_count() == 0
 }
