@@ -129,12 +129,16 @@ pub fn WriteOnceArray.mark_failed(edit self, position: Int) -> List<Ticket> fail
   @settle(impossible)
 }
 
-fn WriteOnceArray.settle(edit self, numbers: [Int]) -> List<Ticket> {
-  for number in numbers {
-    @waiting.swap_remove(number)
-    @fills.forget(number)
-    @failures.forget(number)
-  }
+// Withdraws a ticket, so that it's never settled. Returns false if it was no longer waiting.
+pub fn WriteOnceArray.cancel(edit self, ticket: Ticket) -> ignorable Bool {
+  if @waiting.swap_remove(ticket.number) is none { return false }
+  @fills.forget(ticket.number)
+  @failures.forget(ticket.number)
+  true
+}
 
-  numbers.map(number => Ticket { number })
+fn WriteOnceArray.settle(edit self, numbers: [Int]) -> List<Ticket> {
+  tickets = numbers.map(number => Ticket { number })
+  for ticket in tickets { @cancel(ticket) }
+  tickets
 }

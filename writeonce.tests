@@ -110,3 +110,13 @@ test "a need that makes no sense is refused" {
   expect array.register(:any_of(-1, 0, 2)) fails :bad_count(-1)
   expect array.waiting_count() == 0
 }
+
+test "a canceled ticket is never settled, and its number isn't reused" {
+  var array = WriteOnceArray<Int>.new(1)
+  canceled = wait(edit array, :range(0, 1))
+  expect array.cancel(canceled)
+  kept = wait(edit array, :range(0, 1))
+  expect kept != canceled and not array.cancel(canceled)
+  expect array.write(0, 7) == [kept]
+  expect not array.cancel(kept)
+}
