@@ -1,0 +1,154 @@
+// Compares the package with a plain array that checks every waiter after every change. The model is
+// written from the spec, and calls none of the package's code.
+
+import random
+import writeonce { Need, State, Ticket, WriteError, WriteOnceArray }
+
+data Reader { ticket: Ticket, need: Need }
+
+// The readers are in the order they registered.
+type Model { states: List<State>, values: List<Int?>, readers: List<Reader> = [] }
+
+fn Model.new(size: Size) -> Model {
+  Model { states: List.filled(size, State.missing), values: List<Int?>.filled(size, none) }
+}
+
+fn Model.count(self, from: Int, to: Int, state: State) -> Int {
+  @states[from..to].count(each => each == state)
+}
+
+fn Model.is_met(self, need: Need) -> Bool {
+  match need {
+    :range(from, to) => @count(from, to, :filled) == to - from
+    :positions(positions) => positions.all(position => @states[position] == :filled)
+    :any_of(count, from, to) => @count(from, to, :filled) >= count
+  }
+}
+
+fn Model.is_impossible(self, need: Need) -> Bool {
+  match need {
+    :range(from, to) => @count(from, to, :failed) > 0
+    :positions(positions) => positions.any(position => @states[position] == :failed)
+    :any_of(count, from, to) => @count(from, to, :filled) + @count(from, to, :missing) < count
+  }
+}
+
+// Sets a cell to a value, or to failed if there's none, and returns the tickets that this settles.
+fn Model.set(edit self, position: Int, value: Int?) -> List<Ticket> fails WriteError {
+  state = @states.get(position) else fail :out_of_bounds(position)
+  if state == :filled and value != @values[position] { fail :already_filled(position) }
+  if state == :failed and value is not none { fail :already_failed(position) }
+
+  @states[position] = if value is none { :failed } else { :filled }
+  @values[position] = value
+  settled = @readers.filter(reader => @is_met(reader.need) or @is_impossible(reader.need))
+  @readers.retain(reader => not settled.has(reader))
+  settled.map(reader => reader.ticket)
+}
+
+// A cancel's number picks one of the tickets that have been issued, whether or not it's waiting.
+type Step = write(Int, Int) | mark_failed(Int) | register(Need) | cancel(Size)
+
+type Answer = settled(List<Ticket>) | refused(WriteError)
+
+fn answer_of(change: fn() -> List<Ticket> fails WriteError) -> Answer {
+  Answer.settled(change()) catch e { :refused(e) }
+}
+
+fn check_steps(size: Size, steps: [Step]) {
+  var array = WriteOnceArray<Int>.new(size), model = Model.new(size), issued = List<Ticket>()
+  for step in steps {
+    match step {
+      :write(position, value) => {
+        expected = answer_of(() => model.set(position, value))
+        expect answer_of(() => array.write(position, value)) == expected
+      }
+      :mark_failed(position) => {
+        expected = answer_of(() => model.set(position, none))
+        expect answer_of(() => array.mark_failed(position)) == expected
+      }
+      :register(need) => {
+        registration = array.register(need)
+        expect (registration is :ready) == model.is_met(need)
+        expect (registration is :impossible) == model.is_impossible(need)
+        if registration is :waiting(ticket) {
+          expect ticket.number == issued.size
+          issued.push(ticket)
+          model.readers.push(Reader { ticket, need })
+        }
+      }
+      :cancel(pick) => if not issued.is_empty() {
+        ticket = issued[pick % issued.size]
+        expect array.cancel(ticket) == model.readers.any(reader => reader.ticket == ticket)
+        model.readers.retain(reader => reader.ticket != ticket)
+      }
+    }
+
+    check_same(array, model)
+  }
+}
+
+fn check_same(array: WriteOnceArray<Int>, model: Model) {
+  for position, state in model.states {
+    expect array.state(position) == state and array.get(position) == model.values[position]
+  }
+
+  expect array.waiting_count() == model.readers.size
+  expect model.readers.all(reader => array.waiting_for(reader.ticket) == reader.need)
+}
+
+fn random_need(size: Size, edit rng: random.Rng) -> Need {
+  from = rng.below(size)
+  to = from + rng.below(size - from + 1)
+  match rng.below(3) {
+    0 => :range(from, to)
+    1 => :positions(List.filled_by(rng.below(5), _ => rng.below(size)))
+    else => :any_of(rng.below(to - from + 1), from, to)
+  }
+}
+
+fn random_step(size: Size, failure_rate: F64, edit rng: random.Rng) -> Step {
+  position = rng.below(size + 2) - 1
+  match rng.below(12) {
+    0 => :cancel(rng.below(1000))
+    1..=4 => :register(random_need(size, edit rng))
+    _ if rng.chance(failure_rate) => :mark_failed(position)
+    else => :write(position, rng.below(2))
+  }
+}
+
+test "a long run of random calls agrees with the model" (seed: u32) {
+  var rng = random.new(seed)
+  size = 1 + rng.below(70)
+  failure_rate = [0.0, 0.03, 0.3, 0.9][rng.below(4)]
+  check_steps(size, List.filled_by(6 * size, _ => random_step(size, failure_rate, edit rng)))
+}
+
+fn every_need(size: Size) -> List<Need> {
+  var needs = List<Need>()
+  for to in 0..=size {
+    for from in 0..=to {
+      needs.push(:range(from, to))
+      for count in 0..=to - from { needs.push(:any_of(count, from, to)) }
+    }
+  }
+
+  positions = List<Int>.filled_by(size, position => position)
+  for subset in 0..1 << size {
+    needs.push(:positions(positions.filter(position => (subset >> position) % 2 == 1)))
+  }
+
+  needs
+}
+
+test "every need on four cells agrees with the model, in every order of writes and failures" {
+  registrations = every_need(4).map(need => Step.register(need))
+  var steps = copy registrations, missing: List<Int> = [0, 1, 2, 3]
+  while not missing.is_empty() {
+    position = missing.remove(each(0..missing.size))
+    steps.push(each(Step.write(position, 7), Step.mark_failed(position)))
+    steps.extend(registrations)
+  }
+
+  check_steps(4, steps)
+}
