@@ -5,6 +5,7 @@ pub module
 
 import ./index/blocks { Block }
 import ./index/countdown { Countdown }
+import ./index/demand { Demand }
 
 part needs
 
@@ -42,13 +43,19 @@ Ticket is Equal, Ordered
 // What `register` found. Only a reader who has to wait gets a ticket.
 pub type Registration = ready | impossible | waiting(Ticket)
 
+// A missing `position`, and the number of `readers` whose tickets include it.
+pub type Blocker = demand.Blocker
+
+type Waiter { need: Need, cover: List<Block> }
+
 pub type WriteOnceArray<T: Owned> {
   cells: List<Cell<T>>,
   // By ticket number. Each of these has a watch in both countdowns, and the first to end settles
   // it.
-  waiting: Map<Int, Need>,
+  waiting: Map<Int, Waiter>,
   fills: Countdown,
   failures: Countdown,
+  demand: Demand,
   tickets_issued: Int,
 }
 
@@ -59,6 +66,7 @@ pub fn WriteOnceArray.new(size: Size) -> WriteOnceArray<T> {
     waiting: Map(),
     fills: Countdown.new(size),
     failures: Countdown.new(size),
+    demand: Demand.new(size),
     tickets_issued: 0,
   }
 }
@@ -78,8 +86,12 @@ pub fn WriteOnceArray.waiting_count(self) -> Size { @waiting.size }
 
 // What a ticket is waiting for, or none if it's no longer waiting.
 pub fn WriteOnceArray.waiting_for(self, ticket: Ticket) -> read Need? {
-  @waiting.get(ticket.number)
+  (try @waiting.get(ticket.number)).need
 }
+
+// The missing positions that are holding up the most readers, worst first, up to the limit. Ties go
+// to the lower position, and a position that nobody is waiting on is left out.
+pub fn WriteOnceArray.blockers(self, limit: Size) -> List<Blocker> { @demand.ranking(limit) }
 
 // Issues a ticket for a need, unless the cells have already decided it.
 pub fn WriteOnceArray.register(edit self, take need: Need) -> Registration fails NeedError {
@@ -89,9 +101,10 @@ pub fn WriteOnceArray.register(edit self, take need: Need) -> Registration fails
 
   number = @tickets_issued
   @tickets_issued += 1
-  @waiting[number] = need
   @fills.watch(number, goal.cover, spare: goal.width - goal.count)
   @failures.watch(number, goal.cover, spare: goal.count - 1)
+  @demand.add_reader(goal.cover)
+  @waiting[number] = Waiter { need, cover: goal.cover }
   :waiting(Ticket { number })
 }
 
@@ -110,6 +123,7 @@ pub fn WriteOnceArray.write<T: Owned + Equal>(
   }
 
   @cells[position] = :filled(value)
+  @demand.remove_position(position)
   satisfied = @fills.mark(position)
   @settle(satisfied)
 }
@@ -125,13 +139,15 @@ pub fn WriteOnceArray.mark_failed(edit self, position: Int) -> List<Ticket> fail
   }
 
   @cells[position] = :failed
+  @demand.remove_position(position)
   impossible = @failures.mark(position)
   @settle(impossible)
 }
 
 // Withdraws a ticket, so that it's never settled. Returns false if it was no longer waiting.
 pub fn WriteOnceArray.cancel(edit self, ticket: Ticket) -> ignorable Bool {
-  if @waiting.swap_remove(ticket.number) is none { return false }
+  waiter = @waiting.swap_remove(ticket.number) else return false
+  @demand.remove_reader(waiter.cover)
   @fills.forget(ticket.number)
   @failures.forget(ticket.number)
   true

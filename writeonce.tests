@@ -120,3 +120,28 @@ test "a canceled ticket is never settled, and its number isn't reused" {
   expect array.write(0, 7) == [kept]
   expect not array.cancel(kept)
 }
+
+fn ranking(array: WriteOnceArray<Int>, limit: Size) -> List<(Int, Int)> {
+  array.blockers(limit).map(blocker => (Int(blocker.position), Int(blocker.readers)))
+}
+
+test "the blockers are the missing positions with the most readers, and ties go to the lowest" {
+  var array = WriteOnceArray<Int>.new(7)
+  range = wait(edit array, :range(0, 3))
+  _ = wait(edit array, :positions([2, 5, 2]))
+  _ = wait(edit array, :any_of(2, 1, 4))
+  expect ranking(array, 99) == [(2, 3), (1, 2), (0, 1), (3, 1), (5, 1)]
+  expect ranking(array, 1) == [(2, 3)] and ranking(array, 0) == []
+
+  _ = array.write(2, 7)
+  _ = array.mark_failed(3)
+  expect ranking(array, 99) == [(1, 2), (0, 1), (5, 1)]
+
+  array.cancel(range)
+  _ = array.write(1, 7)
+  expect ranking(array, 99) == [(5, 1)]
+}
+
+test "with no readers there are no blockers" {
+  expect WriteOnceArray<Int>.new(each(0, 1, 5)).blockers(99) == []
+}

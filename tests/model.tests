@@ -2,7 +2,7 @@
 // written from the spec, and calls none of the package's code.
 
 import random
-import writeonce { Need, State, Ticket, WriteError, WriteOnceArray }
+import writeonce { Blocker, Need, State, Ticket, WriteError, WriteOnceArray }
 
 data Reader { ticket: Ticket, need: Need }
 
@@ -44,6 +44,23 @@ fn Model.set(edit self, position: Int, value: Int?) -> List<Ticket> fails WriteE
   settled = @readers.filter(reader => @is_met(reader.need) or @is_impossible(reader.need))
   @readers.retain(reader => not settled.has(reader))
   settled.map(reader => reader.ticket)
+}
+
+fn mentions(need: Need, position: Int) -> Bool {
+  match need {
+    :range(from, to) | :any_of(_, from, to) => from <= position < to
+    :positions(positions) => positions.has(position)
+  }
+}
+
+fn Model.blockers(self) -> List<Blocker> {
+  var blockers = List<Blocker>()
+  for position, state in @states {
+    readers = @readers.count(reader => mentions(reader.need, position))
+    if state == :missing and readers > 0 { blockers.push(Blocker { position, readers }) }
+  }
+
+  blockers.sorted_by(blocker => -blocker.readers)
 }
 
 // A cancel's number picks one of the tickets that have been issued, whether or not it's waiting.
@@ -95,6 +112,10 @@ fn check_same(array: WriteOnceArray<Int>, model: Model) {
 
   expect array.waiting_count() == model.readers.size
   expect model.readers.all(reader => array.waiting_for(reader.ticket) == reader.need)
+
+  blockers = model.blockers()
+  expect array.blockers(model.states.size) == blockers
+  expect array.blockers(3) == blockers.first_items(3)
 }
 
 fn random_need(size: Size, edit rng: random.Rng) -> Need {
