@@ -1,0 +1,54 @@
+// Times the package on a large array with many readers, for each kind of need.
+
+import random
+import writeonce { Need, WriteOnceArray }
+
+const size = 1_000_000
+const readers = 100_000
+
+type Load = no_readers | whole_array | ranges | lists_of_8 | any_of
+
+fn random_need(load: Load, edit rng: random.Rng) -> Need? {
+  from = rng.below(size)
+  width = 1 + rng.below(size - from)
+  match load {
+    :no_readers => none
+    :whole_array => :range(0, size)
+    :ranges => :range(from, from + width)
+    :lists_of_8 => :positions(List.filled_by(8, _ => rng.below(size)))
+    :any_of => :any_of(1 + rng.below(width), from, from + width)
+  }
+}
+
+fn time_load(load: Load, order_name: Str, order: [Int]) {
+  var rng = random.new(1), array = WriteOnceArray<Int>.new(size), settled = 0
+
+  start = Clock.monotonic()
+  for _ in 0..readers {
+    if random_need(load, edit rng) is some(need) { _ = array.register(need) }
+  }
+
+  registered = Clock.monotonic()
+  blockers = array.blockers(10)
+  ranked = Clock.monotonic()
+  for position in order { settled += array.write(position, position).size }
+  written = Clock.monotonic()
+
+  Console.print(
+    "{load.name}, {order_name}: register {(registered - start).ms()} ms,"
+      + " {blockers.size} blockers {(ranked - registered).micros()} us,"
+      + " write {(written - ranked).ms()} ms, {settled} settled"
+  )
+}
+
+fn main() {
+  in_order = List<Int>.filled_by(size, position => position)
+  var shuffled = copy in_order, rng = random.new(2)
+  rng.shuffle(edit shuffled)
+
+  Console.print("{size} cells, {readers} readers")
+  for load in Load.all {
+    time_load(load, "in order", in_order)
+    time_load(load, "shuffled", shuffled)
+  }
+}
