@@ -13,12 +13,47 @@ pub const root = 1
 // The block that holds just this position.
 pub fn leaf(size: Size, position: Size) -> Block { size + position }
 
+// Whether `inner` is this block or one below it.
+pub spec fn holds(block: Int, inner: Int) -> Bool {
+  claim if result { root <= block <= inner }
+
+  inner >= root and (inner == block or holds(block, inner / 2))
+}
+
+pub spec fn times_held(cover: [Block], inner: Int) -> Int {
+  cover.count(block => holds(block, inner))
+}
+
+// A cover is a list of blocks that don't overlap.
+pub spec fn is_cover(size: Int, cover: [Block]) -> Bool {
+  (every block in cover { root <= block < 2 * size })
+    and every position in 0..size { times_held(cover, size + position) <= 1 }
+}
+
 // Returns at most two blocks of each width, which together hold each position in from..to once.
 pub fn of_range(size: Size, from: Size, to: Size) -> List<Block> {
   require from <= to <= size
+  claim is_cover(size, result)
+  claim every position in 0..size {
+    times_held(result, size + position) == Int(from <= position < to)
+  }
 
   var blocks = List<Block>(), low = leaf(size, from), high = leaf(size, to)
+  prove every position in 0..size {
+    times_held_in(low, high, size + position) == Int(from <= position < to)
+  }
+
   while low < high {
+    invariant low <= high <= 2 * size and high <= 2 * low
+    invariant every block in blocks { root <= block < 2 * size }
+    invariant every position in 0..size {
+      times_held(blocks, size + position) + times_held_in(low, high, size + position)
+        == Int(from <= position < to)
+    }
+
+    spec was_low = low
+    spec was_high = high
+
     // Take each end whose sibling is outside the range. The rest pair up into their parents.
     if low % 2 == 1 {
       blocks.push(low)
@@ -32,6 +67,12 @@ pub fn of_range(size: Size, from: Size, to: Size) -> List<Block> {
 
     low /= 2
     high /= 2
+    prove every position in 0..size {
+      times_held(blocks, size + position) + times_held_in(low, high, size + position)
+        == Int(from <= position < to)
+    } by {
+      run_moves_up(was_low, was_high, size + position)
+    }
   }
 
   blocks
@@ -40,6 +81,64 @@ pub fn of_range(size: Size, from: Size, to: Size) -> List<Block> {
 // Returns blocks that together hold each of these positions once, however often it's listed.
 pub fn of_positions(size: Size, positions: [Int]) -> List<Block> {
   require every position in positions { 0 <= position < size }
+  claim is_cover(size, result)
+  claim every position in 0..size {
+    times_held(result, size + position) == Int(positions.has(position))
+  }
 
-  Set.of(positions).map(position => leaf(size, position))
+  var blocks = List<Block>(), seen = Set<Int>()
+  for at, listed in positions {
+    invariant every block in blocks { root <= block < 2 * size }
+    invariant every position in 0..size { seen.has(position) == positions[..at].has(position) }
+    invariant every position in 0..size {
+      times_held(blocks, size + position) == Int(seen.has(position))
+    }
+
+    prove every position in 0..size {
+      holds(size + listed, size + position) == (listed == position)
+    }
+
+    if seen.add(listed) { blocks.push(leaf(size, listed)) }
+  }
+
+  blocks
+}
+
+// How many of the blocks in low..high hold `inner`.
+spec fn times_held_in(low: Int, high: Int, inner: Int) -> Int {
+  claim if inner < low or high <= low { result == 0 }
+
+  if inner < root {
+    0
+  } else {
+    Int(low <= inner < high) + times_held_in(low, high, inner / 2)
+  }
+}
+
+proof fn run_splits(low: Int, high: Int, inner: Int) {
+  require low < high
+  claim times_held_in(low, high, inner)
+    == Int(holds(low, inner)) + times_held_in(low + 1, high, inner)
+  claim times_held_in(low, high, inner)
+    == Int(holds(high - 1, inner)) + times_held_in(low, high - 1, inner)
+
+  if inner >= root { run_splits(low, high, inner / 2) }
+}
+
+proof fn run_halves(low: Int, high: Int, inner: Int) {
+  require low % 2 == 0, high % 2 == 0, 2 <= low <= high
+  claim times_held_in(low, high, inner) == times_held_in(low / 2, high / 2, inner / 2)
+}
+
+// One pass of the loop in `of_range`.
+proof fn run_moves_up(low: Int, high: Int, inner: Int) {
+  require root <= low < high, high <= 2 * inner
+  claim times_held_in(low, high, inner)
+    == Int(low % 2 == 1 and holds(low, inner))
+      + Int(high % 2 == 1 and holds(high - 1, inner))
+      + times_held_in((low + 1) / 2, high / 2, inner)
+
+  run_splits(low, high, inner)
+  if high % 2 == 1 { run_splits(low + low % 2, high, inner) }
+  run_halves(low + low % 2, high - high % 2, inner)
 }
