@@ -4,7 +4,7 @@
 pub module
 
 import ./index/blocks { Block }
-import ./index/countdown { Countdown }
+import ./index/countdown { Countdown, Target }
 import ./index/demand { Demand }
 
 part needs
@@ -58,6 +58,8 @@ pub type WriteOnceArray<T: Owned> {
   demand: Demand,
   tickets_issued: Int,
 }
+  claim @fills.marks() == @cells.map(cell => cell is :filled(_))
+  claim @failures.marks() == @cells.map(cell => cell is :failed)
 
 // Makes an array of missing cells, at positions 0 to size - 1.
 pub fn WriteOnceArray.new(size: Size) -> WriteOnceArray<T> {
@@ -101,8 +103,8 @@ pub fn WriteOnceArray.register(edit self, take need: Need) -> Registration fails
 
   number = @tickets_issued
   @tickets_issued += 1
-  @fills.watch(number, goal.cover, spare: goal.width - goal.count)
-  @failures.watch(number, goal.cover, spare: goal.count - 1)
+  @fills.watch(number, Target { cover: goal.cover, spare: goal.width - goal.count })
+  @failures.watch(number, Target { cover: goal.cover, spare: goal.count - 1 })
   @demand.add_reader(goal.cover)
   @waiting[number] = Waiter { need, cover: goal.cover }
   :waiting(Ticket { number })

@@ -5,53 +5,114 @@
 // ring for each of its blocks at each level, so a range of n positions is visited O(log² n) times
 // in all, whatever order they're marked in.
 
-import ./blocks { Block }
-import ./counters { Counters, Level }
+import ./blocks { Block, is_cover }
+import ./counters {
+  Counters, Level, level_zero_counts, rings, rings_are_rounded_down, rings_at_most_once,
+  unmarked_count,
+}
+
+// A target is reached when no more than `spare` of its cover's positions are unmarked.
+pub data Target { cover: List<Block>, spare: Size }
 
 type Watch {
-  cover: List<Block>,
-  // The target is reached when only this many of the cover's positions are unmarked.
-  spare: Size,
+  target: Target,
   level: Level = 0,
   // The target can't be reached before this many more rings at that level.
   rings_left: Int = 0,
 }
 
 pub type Countdown { counters: Counters, watches: Map<Int, Watch> }
+  claim every _, watch in @watches { is_cover(@counters.marks.size, watch.target.cover) }
+  claim every id, watch in @watches { watch.is_armed(id, @counters, 0) }
 
 pub fn Countdown.new(size: Size) -> Countdown {
+  claim result.marks().size == size and every is_marked in result.marks() { not is_marked }
+  claim every id: Int { result.target(id) is none }
+
   Countdown { counters: Counters.new(size), watches: Map() }
 }
 
-pub fn Countdown.unmarked_in(self, cover: [Block]) -> Int { @counters.rings_to_come(cover, 0) }
+pub fn Countdown.unmarked_in(self, cover: [Block]) -> Int {
+  proved require is_cover(@marks().size, cover)
+  claim result == unmarked_count(@marks(), cover)
+
+  proof level_zero_counts(@counters, cover)
+  @counters.rings_to_come(cover, 0)
+}
 
 // Starts a watch, under an id that isn't in use, on blocks that don't overlap.
-pub fn Countdown.watch(edit self, id: Int, take cover: List<Block>, spare: Size) {
-  var watch = Watch { cover, spare }
+pub fn Countdown.watch(edit self, id: Int, take target: Target) {
+  proved require is_cover(@marks().size, target.cover)
+  claim @marks() == (old self).marks()
+  claim @target(id) == old target
+  claim every other: Int { other == id or @target(other) == (old self).target(other) }
+
+  var watch = Watch { target }
   if not watch.arm(id, edit @counters) { panic("a watch starts short of its target") }
   @watches[id] = watch
 }
 
 // Ends a watch, if there's one with this id.
 pub fn Countdown.forget(edit self, id: Int) {
+  claim @marks() == (old self).marks()
+  claim @target(id) is none
+  claim every other: Int { other == id or @target(other) == (old self).target(other) }
+
   watch = @watches.swap_remove(id) else return
-  @counters.stop_listening(id, watch.cover, watch.level)
+  @counters.stop_listening(id, watch.target.cover, watch.level)
 }
 
 // Marks a position that wasn't marked. Ends the watches that this brings to their targets, and
 // returns their ids, lowest first.
 pub fn Countdown.mark(edit self, position: Size) -> List<Int> {
+  proved require position < @marks().size and not @marks()[position]
+  claim @marks() == (old self).marks().with_item_at(position, true)
+  claim every id: Int {
+    result.has(id) == ((old self).target(id) is some(target) and target.is_reached(@marks()))
+  }
+
+  claim every id: Int {
+    @target(id) == if result.has(id) { none } else { (old self).target(id) }
+  }
+
+  claim every j in 0..result.size, i in 0..j { result[i] < result[j] }
+
+  rung = @counters.mark(position)
+  prove every id, watch in @watches { watch.is_armed(id, @counters, Int(rung.has(id))) } by {
+    rings_at_most_once(old @counters, @counters, position, watch.target.cover, watch.level)
+  }
+
   var reached = List<Int>()
-  for id in @counters.mark(position) {
+  for at, id in rung {
+    invariant every each, watch in @watches {
+      watch.is_armed(each, @counters, Int(rung[at..].has(each)))
+    }
+
+    invariant @marks() == (old self).marks().with_item_at(position, true)
+    invariant every each: Int {
+      @target(each) == if reached.has(each) { none } else { (old self).target(each) }
+    }
+
+    invariant every each in reached {
+      (old self).target(each) is some(target) and target.is_reached(@marks())
+    }
+
+    invariant every j in 0..reached.size, i in 0..j { reached[i] != reached[j] }
+
     edit watch = @watches.get(id) else panic("only a current watch listens")
     watch.rings_left -= 1
     if watch.rings_left > 0 { continue }
 
-    @counters.stop_listening(id, watch.cover, watch.level)
+    @counters.stop_listening(id, watch.target.cover, watch.level)
     if not watch.arm(id, edit @counters) {
       @watches.swap_remove(id)
       reached.push(id)
     }
+  }
+
+  prove every _, watch in @watches { not watch.target.is_reached(@counters.marks) } by {
+    level_zero_counts(@counters, watch.target.cover)
+    rings_are_rounded_down(@counters.unmarked, watch.target.cover, watch.level)
   }
 
   reached.sort()
@@ -61,15 +122,36 @@ pub fn Countdown.mark(edit self, position: Size) -> List<Int> {
 // Listens at the highest level that's sure to ring by the time the target is reached. Returns false
 // if there's none, which means that it has been reached.
 fn Watch.arm(edit self, id: Int, edit counters: Counters) -> Bool {
-  for level in reverse 0..counters.top_level(@cover) + 1 {
-    rings = counters.rings_to_come(@cover, level) - (@spare >> level)
-    if rings > 0 {
+  proved require is_cover(counters.marks.size, @target.cover)
+  claim if result { @is_armed(id, counters, 0) } else { @target.is_reached(counters.marks) }
+  claim counters.keeps_listeners(old counters, id)
+
+  for level in reverse 0..counters.top_level(@target.cover) + 1 {
+    rings_left = counters.rings_to_come(@target.cover, level) - (@target.spare >> level)
+    if rings_left > 0 {
       @level = level
-      @rings_left = rings
-      counters.listen(id, @cover, level)
+      @rings_left = rings_left
+      counters.listen(id, @target.cover, level)
       return true
     }
   }
 
+  proof level_zero_counts(counters, @target.cover)
   false
+}
+
+pub spec fn Countdown.marks(self) -> [Bool] { @counters.marks }
+
+pub spec fn Countdown.target(self, id: Int) -> Target? { @watches.get(id)?.target }
+
+pub spec fn Target.is_reached(self, marks: [Bool]) -> Bool {
+  unmarked_count(marks, @cover) <= @spare
+}
+
+// The watch can't miss its target, once it has counted the `unheard` rings that have just happened.
+spec fn Watch.is_armed(self, id: Int, counters: Counters, unheard: Int) -> Bool {
+  counters.listens(id, @target.cover, @level)
+    and @rings_left > 0
+    and @rings_left - unheard
+      <= rings(counters.unmarked, @target.cover, @level) - (@target.spare >> @level)
 }

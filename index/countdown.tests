@@ -23,7 +23,7 @@ test "each watch ends on the same mark as a plain counter" (seed: u32, order: Or
     from = rng.below(size)
     to = from + 1 + rng.below(size - from)
     spare = rng.below(to - from)
-    countdown.watch(id, blocks.of_range(size, from, to), spare)
+    countdown.watch(id, Target { cover: blocks.of_range(size, from, to), spare })
     plain.push(PlainWatch { from, to, marks_left: to - from - spare })
   }
 
@@ -43,7 +43,8 @@ test "each watch ends on the same mark as a plain counter" (seed: u32, order: Or
 
 test "a watch on 20,000 positions is visited by at most 200 marks" {
   var rng = random.new(1), countdown = Countdown.new(20_011), visits = 0
-  countdown.watch(0, blocks.of_range(20_011, 6, 20_006), spare: each(0, 1, 9999, 19_000))
+  spare = each(0, 1, 9999, 19_000)
+  countdown.watch(0, Target { cover: blocks.of_range(20_011, 6, 20_006), spare })
   for position in positions_in_order(20_011, each(Order.all), edit rng) {
     // Every visit changes one of these, or ends the watch.
     before = countdown.watches.get(0).map(watch => (watch.level, watch.rings_left))
@@ -58,7 +59,10 @@ test "a watch on 20,000 positions is visited by at most 200 marks" {
 
 test "a forgotten watch is never returned" {
   var countdown = Countdown.new(2)
-  for id in 0..3 { countdown.watch(id, blocks.of_range(2, 0, 2), spare: 1) }
+  for id in 0..3 {
+    countdown.watch(id, Target { cover: blocks.of_range(2, 0, 2), spare: 1 })
+  }
+
   countdown.forget(0)
   expect countdown.mark(1) == [1, 2]
 }

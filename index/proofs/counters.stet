@@ -1,0 +1,116 @@
+part of counters
+
+proof fn leaf_count(marks: [Bool], block: Int) {
+  require marks.size <= block < 2 * marks.size
+  claim unmarked_below(marks, block) == Int(not marks[block - marks.size])
+
+  prove every position in 0..marks.size {
+    holds(block, marks.size + position) == (block == marks.size + position)
+  }
+
+  count_differs_at(
+    range_list(0, marks.size),
+    block - marks.size,
+    position => not marks[position] and holds(block, marks.size + position),
+    _ => false,
+  )
+}
+
+proof fn one_child_holds(block: Int, inner: Int) {
+  require block >= blocks.root
+  claim Int(holds(block, inner))
+    == Int(block == inner) + Int(holds(2 * block, inner)) + Int(holds(2 * block + 1, inner))
+
+  if inner >= blocks.root { one_child_holds(block, inner / 2) }
+}
+
+proof fn parent_count(marks: [Bool], block: Int) {
+  require blocks.root <= block < marks.size
+  claim unmarked_below(marks, block)
+    == unmarked_below(marks, 2 * block) + unmarked_below(marks, 2 * block + 1)
+
+  prove every position in 0..marks.size {
+    Int(holds(block, marks.size + position))
+      == Int(holds(2 * block, marks.size + position))
+        + Int(holds(2 * block + 1, marks.size + position))
+  } by {
+    one_child_holds(block, marks.size + position)
+  }
+}
+
+proof fn count_after_mark(marks: [Bool], marked: Int, block: Int) {
+  require 0 <= marked < marks.size, not marks[marked]
+  claim unmarked_below(marks.with_item_at(marked, true), block)
+    == unmarked_below(marks, block) - Int(holds(block, marks.size + marked))
+}
+
+// If an alarm doesn't ring, then nor does any at a higher level.
+proof fn stays_quiet(count: Size, level: Level, higher: Level) {
+  require level <= higher, count >> level == (count + 1) >> level
+  claim count >> higher == (count + 1) >> higher
+}
+
+proof fn counts_add_up(counters: Counters, cover: [Block]) {
+  spec size = counters.marks.size
+
+  require every block in cover { blocks.root <= block < 2 * size }
+
+  claim rings(counters.unmarked, cover, 0)
+    == range_list(0, size).sum(position => if counters.marks[position] {
+      0
+    } else {
+      times_held(cover, size + position)
+    })
+
+  if cover.last() is some(last) {
+    rest = cover[..cover.size - 1]
+    counts_add_up(counters, rest)
+    prove every position in 0..size {
+      times_held(cover, size + position)
+        == times_held(rest, size + position) + Int(holds(last, size + position))
+    }
+  }
+}
+
+pub proof fn level_zero_counts(counters: Counters, cover: [Block]) {
+  require is_cover(counters.marks.size, cover)
+  claim rings(counters.unmarked, cover, 0) == unmarked_count(counters.marks, cover)
+
+  counts_add_up(counters, cover)
+}
+
+pub proof fn rings_are_rounded_down(counts: [Size], cover: [Block], level: Level) {
+  claim rings(counts, cover, level) <= rings(counts, cover, 0) >> level
+
+  if cover.size > 0 {
+    rings_are_rounded_down(counts, cover[..cover.size - 1], level)
+  }
+}
+
+// A mark is in at most one block of a cover.
+pub proof fn rings_at_most_once(
+  before: Counters,
+  after: Counters,
+  position: Size,
+  cover: [Block],
+  level: Level,
+) {
+  spec leaf = before.marks.size + position
+
+  require position < before.marks.size,
+    is_cover(before.marks.size, cover),
+    after.marks.size == before.marks.size
+  require every block in cover {
+    after.unmarked[block] == before.unmarked[block] - Int(holds(block, leaf))
+  }
+
+  claim rings(after.unmarked, cover, level) >= rings(before.unmarked, cover, level) - 1
+
+  prove every block in cover {
+    rings_of(after.unmarked, block, level)
+      >= rings_of(before.unmarked, block, level) - Int(holds(block, leaf))
+  }
+
+  prove rings(after.unmarked, cover, level)
+    >= rings(before.unmarked, cover, level) - times_held(cover, leaf)
+}
