@@ -28,6 +28,9 @@ NeedError is Shown {
 type Goal { cover: List<Block>, width: Size, count: Size }
 
 fn Need.goal(self, size: Size) -> Goal fails NeedError {
+  claim succeeds == @fits(size)
+  claim if succeeds { result.stands_for(self, size) }
+
   match self {
     :range(from, to) => whole_range(size, from, to)
     :positions(positions) => {
@@ -48,5 +51,6 @@ fn Need.goal(self, size: Size) -> Goal fails NeedError {
 
 fn whole_range(size: Size, from: Int, to: Int) -> Goal fails NeedError {
   if not (0 <= from <= to <= size) { fail :bad_range(from, to) }
+  proof range_width(size, from, to)
   Goal { cover: blocks.of_range(size, from, to), width: to - from, count: to - from }
 }

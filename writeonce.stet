@@ -3,11 +3,12 @@
 
 pub module
 
-import ./index/blocks { Block }
+import ./index/blocks { Block, is_cover, times_held }
 import ./index/countdown { Countdown, Target }
+import ./index/counters { unmarked_count }
 import ./index/demand { Demand }
 
-part needs
+part meaning, needs, readers, proofs/needs
 
 // A cell starts out missing, and can change once.
 pub type State = missing | filled | failed
@@ -46,31 +47,13 @@ pub type Registration = ready | impossible | waiting(Ticket)
 // A missing `position`, and the number of `readers` whose tickets include it.
 pub type Blocker = demand.Blocker
 
-type Waiter { need: Need, cover: List<Block> }
-
-pub type WriteOnceArray<T: Owned> {
-  cells: List<Cell<T>>,
-  // By ticket number. Each of these has a watch in both countdowns, and the first to end settles
-  // it.
-  waiting: Map<Int, Waiter>,
-  fills: Countdown,
-  failures: Countdown,
-  demand: Demand,
-  tickets_issued: Int,
-}
-  claim @fills.marks() == @cells.map(cell => cell is :filled(_))
-  claim @failures.marks() == @cells.map(cell => cell is :failed)
+pub type WriteOnceArray<T: Owned> { cells: List<Cell<T>>, readers: Readers }
+  claim @readers.fills.marks() == marks_of(@states(), :filled)
+  claim @readers.failures.marks() == marks_of(@states(), :failed)
 
 // Makes an array of missing cells, at positions 0 to size - 1.
 pub fn WriteOnceArray.new(size: Size) -> WriteOnceArray<T> {
-  WriteOnceArray {
-    cells: List.filled_by(size, _ => Cell<T>.missing),
-    waiting: Map(),
-    fills: Countdown.new(size),
-    failures: Countdown.new(size),
-    demand: Demand.new(size),
-    tickets_issued: 0,
-  }
+  WriteOnceArray { cells: List.filled_by(size, _ => Cell<T>.missing), readers: Readers.new(size) }
 }
 
 pub fn WriteOnceArray.size(self) -> Size { @cells.size }
@@ -84,30 +67,34 @@ pub fn WriteOnceArray.get(self, position: Int) -> read T? {
 }
 
 // The number of tickets that are waiting.
-pub fn WriteOnceArray.waiting_count(self) -> Size { @waiting.size }
+pub fn WriteOnceArray.waiting_count(self) -> Size { @readers.waiting.size }
 
 // What a ticket is waiting for, or none if it's no longer waiting.
 pub fn WriteOnceArray.waiting_for(self, ticket: Ticket) -> read Need? {
-  (try @waiting.get(ticket.number)).need
+  (try @readers.waiting.get(ticket.number)).need
 }
 
 // The missing positions that are holding up the most readers, worst first, up to the limit. Ties go
 // to the lower position, and a position that nobody is waiting on is left out.
-pub fn WriteOnceArray.blockers(self, limit: Size) -> List<Blocker> { @demand.ranking(limit) }
+pub fn WriteOnceArray.blockers(self, limit: Size) -> List<Blocker> {
+  @readers.demand.ranking(limit)
+}
 
 // Issues a ticket for a need, unless the cells have already decided it.
 pub fn WriteOnceArray.register(edit self, take need: Need) -> Registration fails NeedError {
-  goal = need.goal(@cells.size)
-  if goal.width - @fills.unmarked_in(goal.cover) >= goal.count { return :ready }
-  if @failures.unmarked_in(goal.cover) < goal.count { return :impossible }
+  claim succeeds == (old need).fits(@size())
+  claim if succeeds { (result is :ready) == (old need).is_met(@states()) }
+  claim if succeeds {
+    (result is :impossible) == (old need).is_impossible(@states())
+  }
 
-  number = @tickets_issued
-  @tickets_issued += 1
-  @fills.watch(number, Target { cover: goal.cover, spare: goal.width - goal.count })
-  @failures.watch(number, Target { cover: goal.cover, spare: goal.count - 1 })
-  @demand.add_reader(goal.cover)
-  @waiting[number] = Waiter { need, cover: goal.cover }
-  :waiting(Ticket { number })
+  claim if not (succeeds and result is :waiting(_)) { identical(self, old self) }
+
+  goal = need.goal(@cells.size)
+  proof goal_decides_need(goal, need, @states())
+  if goal.width - @readers.fills.unmarked_in(goal.cover) >= goal.count { return :ready }
+  if @readers.failures.unmarked_in(goal.cover) < goal.count { return :impossible }
+  :waiting(@readers.add(need, goal))
 }
 
 // Fills a cell, and returns the tickets that this satisfies, in the order they were registered.
@@ -125,9 +112,9 @@ pub fn WriteOnceArray.write<T: Owned + Equal>(
   }
 
   @cells[position] = :filled(value)
-  @demand.remove_position(position)
-  satisfied = @fills.mark(position)
-  @settle(satisfied)
+  @readers.demand.remove_position(position)
+  satisfied = @readers.fills.mark(position)
+  @readers.settle(satisfied)
 }
 
 // Records that a cell will never be filled, and returns the tickets that this makes impossible, in
@@ -141,22 +128,12 @@ pub fn WriteOnceArray.mark_failed(edit self, position: Int) -> List<Ticket> fail
   }
 
   @cells[position] = :failed
-  @demand.remove_position(position)
-  impossible = @failures.mark(position)
-  @settle(impossible)
+  @readers.demand.remove_position(position)
+  impossible = @readers.failures.mark(position)
+  @readers.settle(impossible)
 }
 
 // Withdraws a ticket, so that it's never settled. Returns false if it was no longer waiting.
 pub fn WriteOnceArray.cancel(edit self, ticket: Ticket) -> ignorable Bool {
-  waiter = @waiting.swap_remove(ticket.number) else return false
-  @demand.remove_reader(waiter.cover)
-  @fills.forget(ticket.number)
-  @failures.forget(ticket.number)
-  true
-}
-
-fn WriteOnceArray.settle(edit self, numbers: [Int]) -> List<Ticket> {
-  tickets = numbers.map(number => Ticket { number })
-  for ticket in tickets { @cancel(ticket) }
-  tickets
+  @readers.remove(ticket.number)
 }

@@ -86,9 +86,12 @@ pub fn of_positions(size: Size, positions: [Int]) -> List<Block> {
     times_held(result, size + position) == Int(positions.has(position))
   }
 
+  claim result.size == range_list(0, size).count(position => positions.has(position))
+
   var blocks = List<Block>(), seen = Set<Int>()
   for at, listed in positions {
     invariant every block in blocks { root <= block < 2 * size }
+    invariant blocks.size == range_list(0, size).count(position => positions[..at].has(position))
     invariant every position in 0..size { seen.has(position) == positions[..at].has(position) }
     invariant every position in 0..size {
       times_held(blocks, size + position) == Int(seen.has(position))
@@ -98,6 +101,12 @@ pub fn of_positions(size: Size, positions: [Int]) -> List<Block> {
       holds(size + listed, size + position) == (listed == position)
     }
 
+    proof count_differs_at(
+      range_list(0, size),
+      listed,
+      position => positions[..at].has(position),
+      position => positions[..at + 1].has(position),
+    )
     if seen.add(listed) { blocks.push(leaf(size, listed)) }
   }
 

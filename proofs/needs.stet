@@ -1,0 +1,75 @@
+// Why a goal's counts say whether its need is met or impossible.
+
+part of writeonce
+
+spec fn Goal.stands_for(self, need: Need, size: Int) -> Bool {
+  need.fits(size)
+    and is_cover(size, @cover)
+    and (every position in 0..size {
+      times_held(@cover, size + position) == Int(need.includes(position))
+    })
+    and @width == range_list(0, size).count(position => need.includes(position))
+    and @count == if need is :any_of(count, _, _) { count } else { @width }
+}
+
+spec fn marks_of(states: [State], marked: State) -> [Bool] { states.map(state => state == marked) }
+
+// How many of a need's cells are in some other state than this.
+spec fn count_except(need: Need, states: [State], state: State) -> Int {
+  range_list(0, states.size)
+    .count(position => need.includes(position) and states[position] != state)
+}
+
+proof fn range_width(size: Int, from: Int, to: Int) {
+  require 0 <= from <= to <= size
+  claim range_list(0, size).count(position => from <= position < to) == to - from
+
+  if size > 0 {
+    range_width(size - 1, min(from, size - 1), min(to, size - 1))
+  }
+}
+
+proof fn range_count(states: [State], from: Int, to: Int, state: State) {
+  require 0 <= from <= to <= states.size
+  claim range_list(0, states.size)
+      .count(position => from <= position < to and states[position] != state)
+    == states[from..to].count(each => each != state)
+}
+
+proof fn cover_counts_need(goal: Goal, need: Need, states: [State], state: State) {
+  spec unmarked = unmarked_count(marks_of(states, state), goal.cover)
+
+  require goal.stands_for(need, states.size)
+
+  claim 0 <= unmarked <= goal.width
+  claim (unmarked == 0) == every position in 0..states.size {
+    if need.includes(position) { states[position] == state }
+  }
+
+  claim (unmarked == goal.width) == every position in 0..states.size {
+    if need.includes(position) { states[position] != state }
+  }
+
+  claim if need is :any_of(_, from, to) {
+    goal.width == to - from and unmarked == states[from..to].count(each => each != state)
+  }
+
+  prove unmarked == count_except(need, states, state)
+  prove goal.width - unmarked == range_list(0, states.size)
+    .count(position => need.includes(position) and states[position] == state)
+  if need is :any_of(_, from, to) {
+    range_width(states.size, from, to)
+    range_count(states, from, to, state)
+  }
+}
+
+proof fn goal_decides_need(goal: Goal, need: Need, states: [State]) {
+  require goal.stands_for(need, states.size)
+  claim need.is_met(states)
+    == (unmarked_count(marks_of(states, :filled), goal.cover) <= goal.width - goal.count)
+  claim need.is_impossible(states)
+    == (unmarked_count(marks_of(states, :failed), goal.cover) < goal.count)
+
+  cover_counts_need(goal, need, states, :filled)
+  cover_counts_need(goal, need, states, :failed)
+}
