@@ -36,3 +36,34 @@ pub spec fn Need.includes(self, position: Int) -> Bool {
     :positions(positions) => any listed in positions { listed == position }
   }
 }
+
+// Whether a ticket has been issued, and then settled or canceled.
+pub spec fn WriteOnceArray.is_over(self, ticket: Ticket) -> Bool {
+  ticket.number < @readers.tickets_issued and @waiting_for(ticket) is none
+}
+
+// Whether these are in the order they were registered, with no repeats.
+pub spec fn is_in_order(tickets: [Ticket]) -> Bool {
+  every j in 0..tickets.size, i in 0..j { tickets[i].number < tickets[j].number }
+}
+
+// The same tickets wait for the same needs as before, except that these no longer do.
+pub spec fn WriteOnceArray.has_ended_just(
+  self,
+  before: WriteOnceArray<T>,
+  ended: [Ticket],
+) -> Bool {
+  every ticket: Ticket {
+    if ended.has(ticket) {
+      @is_over(ticket)
+    } else {
+      @waiting_for(ticket) == before.waiting_for(ticket)
+    }
+  }
+}
+
+spec fn Readers.are_undecided(self, states: [State]) -> Bool {
+  every _, waiter in @waiting {
+    not waiter.need.is_met(states) and not waiter.need.is_impossible(states)
+  }
+}

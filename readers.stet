@@ -39,7 +39,71 @@ fn Readers.remove(edit self, number: Int) -> ignorable Bool {
   true
 }
 
-fn Readers.settle(edit self, numbers: [Int]) -> List<Ticket> {
-  for number in numbers { @remove(number) }
+// Notes that a missing cell has been filled or has failed, and removes and returns the tickets that
+// this settles. `before` is the cells' states until now.
+fn Readers.settle(
+  edit self,
+  position: Size,
+  state: State,
+  before: ProofOnly<List<State>>,
+) -> List<Ticket> {
+  spec after = before.with_item_at(position, state)
+
+  proved require position < before.size and before[position] == :missing and state != :missing
+  proved require @are_indexed(before) and @are_undecided(before)
+  claim @are_indexed(after) and @are_undecided(after)
+  claim is_in_order(result) and @tickets_issued == old @tickets_issued
+  claim every ticket: Ticket {
+    result.has(ticket) == (old self).is_settled_by(ticket.number, state, after)
+  }
+
+  claim every ticket: Ticket {
+    @waiting.get(ticket.number)
+      == if result.has(ticket) { none } else { (old @waiting).get(ticket.number) }
+  }
+
+  @demand.remove_position(position)
+  numbers = @mark(position, state, before)
+  spec marked = self
+  @remove_all(numbers)
+  proof removal_restores(old self, marked, self, numbers, before, position, state)
+  tickets_of(numbers)
+}
+
+fn Readers.mark(
+  edit self,
+  position: Size,
+  state: State,
+  before: ProofOnly<List<State>>,
+) -> List<Int> {
+  spec after = before.with_item_at(position, state)
+
+  proved require position < before.size and before[position] == :missing and state != :missing
+  proved require @are_indexed(before)
+  claim @has_marks_of(after) and @has_unwatched_just(old self, result)
+  claim every number: Int {
+    result.has(number) == (old self).is_settled_by(number, state, after)
+  }
+
+  claim every j in 0..result.size, i in 0..j { result[i] < result[j] }
+
+  proof counts_decide_waiters(@waiting, after)
+  proof marks_after(before, position, state)
+  if state == :filled { @fills.mark(position) } else { @failures.mark(position) }
+}
+
+fn Readers.remove_all(edit self, numbers: [Int]) {
+  claim @has_removed_just(old self, numbers)
+
+  for at, number in numbers {
+    invariant @has_removed_just(old self, numbers[..at])
+
+    @remove(number)
+  }
+}
+
+fn tickets_of(numbers: [Int]) -> List<Ticket> {
+  claim every ticket: Ticket { result.has(ticket) == numbers.has(ticket.number) }
+
   numbers.map(number => Ticket { number })
 }

@@ -8,7 +8,7 @@ import ./index/countdown { Countdown, Target }
 import ./index/counters { unmarked_count }
 import ./index/demand { Demand }
 
-part meaning, needs, readers, proofs/needs
+part meaning, needs, readers, proofs/needs, proofs/readers
 
 // A cell starts out missing, and can change once.
 pub type State = missing | filled | failed
@@ -48,11 +48,15 @@ pub type Registration = ready | impossible | waiting(Ticket)
 pub type Blocker = demand.Blocker
 
 pub type WriteOnceArray<T: Owned> { cells: List<Cell<T>>, readers: Readers }
-  claim @readers.fills.marks() == marks_of(@states(), :filled)
-  claim @readers.failures.marks() == marks_of(@states(), :failed)
+  // Nobody is left waiting for a need that's met or impossible.
+  claim @readers.are_undecided(@states())
+  claim @readers.are_indexed(@states())
 
 // Makes an array of missing cells, at positions 0 to size - 1.
 pub fn WriteOnceArray.new(size: Size) -> WriteOnceArray<T> {
+  claim result.size() == size and every state in result.states() { state == :missing }
+  claim result.waiting_count() == 0
+
   WriteOnceArray { cells: List.filled_by(size, _ => Cell<T>.missing), readers: Readers.new(size) }
 }
 
@@ -90,6 +94,16 @@ pub fn WriteOnceArray.register(edit self, take need: Need) -> Registration fails
 
   claim if not (succeeds and result is :waiting(_)) { identical(self, old self) }
 
+  // A ticket is new, it waits for this need, and no other ticket is affected.
+  claim if succeeds and result is :waiting(ticket) {
+    ticket.number == old @readers.tickets_issued
+      and @readers.tickets_issued == ticket.number + 1
+      and @waiting_for(ticket) == old need
+      and every other: Ticket {
+        other == ticket or @waiting_for(other) == (old self).waiting_for(other)
+      }
+  }
+
   goal = need.goal(@cells.size)
   proof goal_decides_need(goal, need, @states())
   if goal.width - @readers.fills.unmarked_in(goal.cover) >= goal.count { return :ready }
@@ -104,6 +118,16 @@ pub fn WriteOnceArray.write<T: Owned + Equal>(
   position: Int,
   take value: T,
 ) -> List<Ticket> fails WriteError {
+  // It settles just the waiting tickets whose needs are now met.
+  claim if succeeds {
+    every ticket: Ticket {
+      result.has(ticket)
+        == ((old self).waiting_for(ticket) is some(need) and need.is_met(@states()))
+    }
+  }
+
+  claim if succeeds { is_in_order(result) and @has_ended_just(old self, result) }
+
   match @cells.get(position) {
     none => fail :out_of_bounds(position)
     some(:failed) => fail :already_failed(position)
@@ -112,14 +136,22 @@ pub fn WriteOnceArray.write<T: Owned + Equal>(
   }
 
   @cells[position] = :filled(value)
-  @readers.demand.remove_position(position)
-  satisfied = @readers.fills.mark(position)
-  @readers.settle(satisfied)
+  @readers.settle(position, :filled, proof_only((old self).states()))
 }
 
 // Records that a cell will never be filled, and returns the tickets that this makes impossible, in
 // the order they were registered. Marking it again does nothing.
 pub fn WriteOnceArray.mark_failed(edit self, position: Int) -> List<Ticket> fails WriteError {
+  // It settles just the waiting tickets whose needs are now impossible.
+  claim if succeeds {
+    every ticket: Ticket {
+      result.has(ticket)
+        == ((old self).waiting_for(ticket) is some(need) and need.is_impossible(@states()))
+    }
+  }
+
+  claim if succeeds { is_in_order(result) and @has_ended_just(old self, result) }
+
   match @state(position) {
     none => fail :out_of_bounds(position)
     some(:filled) => fail :already_filled(position)
@@ -128,12 +160,13 @@ pub fn WriteOnceArray.mark_failed(edit self, position: Int) -> List<Ticket> fail
   }
 
   @cells[position] = :failed
-  @readers.demand.remove_position(position)
-  impossible = @readers.failures.mark(position)
-  @readers.settle(impossible)
+  @readers.settle(position, :failed, proof_only((old self).states()))
 }
 
 // Withdraws a ticket, so that it's never settled. Returns false if it was no longer waiting.
 pub fn WriteOnceArray.cancel(edit self, ticket: Ticket) -> ignorable Bool {
+  claim result == ((old self).waiting_for(ticket) is not none)
+  claim if result { @has_ended_just(old self, [ticket]) } else { identical(self, old self) }
+
   @readers.remove(ticket.number)
 }

@@ -1,0 +1,131 @@
+// How the readers' indexes agree with each other and with the cells.
+
+part of writeonce
+
+spec fn Readers.are_indexed(self, states: [State]) -> Bool {
+  @has_marks_of(states)
+    and (every number: Int { @waiting.has(number) or @is_unwatched(number) })
+    and every number, waiter in @waiting {
+      number < @tickets_issued
+        and waiter.goal.stands_for(waiter.need, states.size)
+        and @watches_goal(number, waiter.goal)
+    }
+}
+
+spec fn Readers.has_marks_of(self, states: [State]) -> Bool {
+  @fills.marks() == marks_of(states, :filled) and @failures.marks() == marks_of(states, :failed)
+}
+
+spec fn Readers.watches_goal(self, number: Int, goal: Goal) -> Bool {
+  @fills.target(number) is some(filled)
+    and filled.cover == goal.cover
+    and filled.spare == goal.width - goal.count
+    and @failures.target(number) is some(failed)
+    and failed.cover == goal.cover
+    and failed.spare == goal.count - 1
+}
+
+spec fn Readers.is_unwatched(self, number: Int) -> Bool {
+  @fills.target(number) is none and @failures.target(number) is none
+}
+
+// Whether a cell's change to `state`, which leaves the cells as `after`, should settle a ticket.
+spec fn Readers.is_settled_by(self, number: Int, state: State, after: [State]) -> Bool {
+  @waiting.get(number) is some(waiter)
+    and if state == :filled { waiter.need.is_met(after) } else { waiter.need.is_impossible(after) }
+}
+
+spec fn Readers.has_unwatched_just(self, before: Readers, numbers: [Int]) -> Bool {
+  @tickets_issued == before.tickets_issued
+    and identical(@waiting, before.waiting)
+    and every number: Int { numbers.has(number) or @has_same_watches(before, number) }
+}
+
+spec fn Readers.has_same_watches(self, before: Readers, number: Int) -> Bool {
+  @fills.target(number) == before.fills.target(number)
+    and @failures.target(number) == before.failures.target(number)
+}
+
+spec fn Readers.has_removed_just(self, before: Readers, numbers: [Int]) -> Bool {
+  @tickets_issued == before.tickets_issued
+    and @fills.marks() == before.fills.marks()
+    and @failures.marks() == before.failures.marks()
+    and every number: Int {
+      if numbers.has(number) and before.waiting.has(number) {
+        not @waiting.has(number) and @is_unwatched(number)
+      } else {
+        @waiting.get(number) == before.waiting.get(number) and @has_same_watches(before, number)
+      }
+    }
+}
+
+spec fn Waiter.is_decided_by_counts(self, states: [State]) -> Bool {
+  @need.is_met(states)
+      == (unmarked_count(marks_of(states, :filled), @goal.cover) <= @goal.width - @goal.count)
+    and @need.is_impossible(states)
+      == (unmarked_count(marks_of(states, :failed), @goal.cover) < @goal.count)
+}
+
+proof fn counts_decide_waiters(waiting: Map<Int, Waiter>, states: [State]) {
+  require every _, waiter in waiting { waiter.goal.stands_for(waiter.need, states.size) }
+  claim every _, waiter in waiting { waiter.is_decided_by_counts(states) } by {
+    goal_decides_need(waiter.goal, waiter.need, states)
+  }
+}
+
+proof fn marks_after(states: [State], position: Int, state: State) {
+  spec after = states.with_item_at(position, state)
+
+  require 0 <= position < states.size, states[position] == :missing, state != :missing
+
+  claim marks_of(after, state) == marks_of(states, state).with_item_at(position, true)
+  claim if state == :filled {
+    marks_of(after, :failed) == marks_of(states, :failed)
+  } else {
+    marks_of(after, :filled) == marks_of(states, :filled)
+  }
+}
+
+// A fill makes no need impossible, and a failure meets none.
+proof fn only_one_way(waiting: Map<Int, Waiter>, states: [State], position: Int, state: State) {
+  spec after = states.with_item_at(position, state)
+
+  require 0 <= position < states.size, states[position] == :missing, state != :missing
+  require every _, waiter in waiting { waiter.goal.stands_for(waiter.need, states.size) }
+
+  claim every _, waiter in waiting {
+    if state == :filled {
+      waiter.need.is_impossible(after) == waiter.need.is_impossible(states)
+    } else {
+      waiter.need.is_met(after) == waiter.need.is_met(states)
+    }
+  }
+
+  marks_after(states, position, state)
+  counts_decide_waiters(waiting, states)
+  counts_decide_waiters(waiting, after)
+}
+
+proof fn removal_restores(
+  start: Readers,
+  marked: Readers,
+  end: Readers,
+  numbers: [Int],
+  states: [State],
+  position: Int,
+  state: State,
+) {
+  spec after = states.with_item_at(position, state)
+
+  require 0 <= position < states.size, states[position] == :missing, state != :missing
+  require start.are_indexed(states), start.are_undecided(states)
+  require marked.has_marks_of(after),
+    marked.has_unwatched_just(start, numbers),
+    end.has_removed_just(marked, numbers)
+  require every number: Int {
+    numbers.has(number) == start.is_settled_by(number, state, after)
+  }
+
+  claim end.are_indexed(after)
+  claim end.are_undecided(after) by { only_one_way(start.waiting, states, position, state) }
+}
