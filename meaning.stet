@@ -1,5 +1,4 @@
-// The terms that the package's claims are written in. None of this is compiled, and it shares no
-// logic with the code that it judges.
+// The terms that the package's claims are written in. None of this is compiled.
 
 part of writeonce
 
@@ -65,5 +64,12 @@ pub spec fn WriteOnceArray.has_ended_just(
 spec fn Readers.are_undecided(self, states: [State]) -> Bool {
   every _, waiter in @waiting {
     not waiter.need.is_met(states) and not waiter.need.is_impossible(states)
+  }
+}
+
+// Whether each cell that was filled or failed is just as it was.
+pub spec fn WriteOnceArray.keeps_cells_of(self, before: WriteOnceArray<T>) -> Bool {
+  @cells.size == before.cells.size and every position, cell in before.cells {
+    cell is :missing or identical(@cells[position], cell)
   }
 }

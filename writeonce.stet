@@ -51,6 +51,14 @@ pub type WriteOnceArray<T: Owned> { cells: List<Cell<T>>, readers: Readers }
   // Nobody is left waiting for a need that's met or impossible.
   claim @readers.are_undecided(@states())
   claim @readers.are_indexed(@states())
+  // A cell that's filled or failed never changes.
+  claim every pub method { @keeps_cells_of(old self) }
+  // A ticket that's settled or canceled never waits again.
+  claim every pub method {
+    every ticket: Ticket {
+      if (old self).is_over(ticket) { @is_over(ticket) }
+    }
+  }
 
 // Makes an array of missing cells, at positions 0 to size - 1.
 pub fn WriteOnceArray.new(size: Size) -> WriteOnceArray<T> {
@@ -67,6 +75,8 @@ pub fn WriteOnceArray.state(self, position: Int) -> State? { (try @cells.get(pos
 
 // Returns a filled cell's value without copying it, or none for any other position.
 pub fn WriteOnceArray.get(self, position: Int) -> read T? {
+  claim (result is not none) == (@state(position) == :filled)
+
   if @cells.get(position) is some(:filled(value)) { value } else { none }
 }
 
@@ -86,6 +96,7 @@ pub fn WriteOnceArray.blockers(self, limit: Size) -> List<Blocker> {
 
 // Issues a ticket for a need, unless the cells have already decided it.
 pub fn WriteOnceArray.register(edit self, take need: Need) -> Registration fails NeedError {
+  claim identical(@cells, old @cells)
   claim succeeds == (old need).fits(@size())
   claim if succeeds { (result is :ready) == (old need).is_met(@states()) }
   claim if succeeds {
@@ -118,6 +129,16 @@ pub fn WriteOnceArray.write<T: Owned + Equal>(
   position: Int,
   take value: T,
 ) -> List<Ticket> fails WriteError {
+  // A missing cell takes any value, and a filled one only its own. Nothing else is accepted.
+  claim succeeds
+    == ((old self).state(position) == :missing or (old self).get(position) == old value)
+  claim if (old self).state(position) == :missing {
+    identical(@get(position), some(old value))
+      and @states() == (old self).states().with_item_at(position, :filled)
+  } else {
+    identical(self, old self)
+  }
+
   // It settles just the waiting tickets whose needs are now met.
   claim if succeeds {
     every ticket: Ticket {
@@ -142,6 +163,13 @@ pub fn WriteOnceArray.write<T: Owned + Equal>(
 // Records that a cell will never be filled, and returns the tickets that this makes impossible, in
 // the order they were registered. Marking it again does nothing.
 pub fn WriteOnceArray.mark_failed(edit self, position: Int) -> List<Ticket> fails WriteError {
+  claim succeeds == ((old self).state(position) is some(:missing | :failed))
+  claim if (old self).state(position) == :missing {
+    @states() == (old self).states().with_item_at(position, :failed)
+  } else {
+    identical(self, old self)
+  }
+
   // It settles just the waiting tickets whose needs are now impossible.
   claim if succeeds {
     every ticket: Ticket {
@@ -165,6 +193,7 @@ pub fn WriteOnceArray.mark_failed(edit self, position: Int) -> List<Ticket> fail
 
 // Withdraws a ticket, so that it's never settled. Returns false if it was no longer waiting.
 pub fn WriteOnceArray.cancel(edit self, ticket: Ticket) -> ignorable Bool {
+  claim identical(@cells, old @cells)
   claim result == ((old self).waiting_for(ticket) is not none)
   claim if result { @has_ended_just(old self, [ticket]) } else { identical(self, old self) }
 

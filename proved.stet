@@ -1,0 +1,76 @@
+// Laws about any series of calls. This file is only here for its proofs, and can't be imported.
+
+import ./writeonce { Need, Ticket, WriteOnceArray }
+
+pub type Call = write(Int, Text) | mark_failed(Int) | register(Need) | cancel(Ticket)
+
+// Makes a call, and returns the tickets that it settled.
+fn perform(edit array: WriteOnceArray<Text>, call: Call) -> List<Ticket> {
+  claim every ticket in result { not (old array).is_over(ticket) and array.is_over(ticket) }
+  claim every ticket: Ticket {
+    if (old array).is_over(ticket) { array.is_over(ticket) }
+  }
+
+  claim writeonce.is_in_order(result) and array.keeps_cells_of(old array)
+
+  match call {
+    :write(position, value) => return array.write(position, value) catch _ { [] }
+    :mark_failed(position) => return array.mark_failed(position) catch _ { [] }
+    :register(need) => _ = array.register(need) catch _ {}
+    :cancel(ticket) => array.cancel(ticket)
+  }
+
+  []
+}
+
+// Makes any calls at all, and returns every ticket that they settled.
+pub fn perform_all(edit array: WriteOnceArray<Text>, calls: [Call]) -> List<Ticket> {
+  // No ticket is settled twice, or after it was canceled.
+  claim every j in 0..result.size, i in 0..j { result[i] != result[j] }
+  claim every ticket in result { not (old array).is_over(ticket) }
+
+  // A value that a reader has seen is still there.
+  claim every position in 0..(old array).size() {
+    if (old array).get(position) is some(value) { array.get(position) == value }
+  }
+
+  var settled = List<Ticket>()
+  for call in calls {
+    invariant every j in 0..settled.size, i in 0..j { settled[i] != settled[j] }
+    invariant every ticket in settled { array.is_over(ticket) and not (old array).is_over(ticket) }
+    invariant every ticket: Ticket {
+      if (old array).is_over(ticket) { array.is_over(ticket) }
+    }
+
+    invariant array.keeps_cells_of(old array)
+
+    settled.append(perform(edit array, call))
+  }
+
+  settled
+}
+
+// A reader who is woken for a range or a list never finds a hole in it.
+pub fn write_and_wake(
+  edit array: WriteOnceArray<Text>,
+  position: Int,
+  value: Text,
+) -> List<Ticket> {
+  claim if succeeds {
+    every ticket in result, wanted: Int {
+      if (old array).waiting_for(ticket) is some(need)
+          and need is not :any_of(_, _, _)
+          and need.includes(wanted) {
+        array.get(wanted) is not none
+      }
+    }
+  }
+
+  array.write(position, value)
+}
+
+// Once every job has finished or failed, no reader is left hanging.
+pub proof fn nobody_waits_forever(array: WriteOnceArray<Text>, ticket: Ticket) {
+  require every state in array.states() { state != :missing }
+  claim array.waiting_for(ticket) is none
+}
