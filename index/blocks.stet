@@ -113,6 +113,14 @@ pub fn of_positions(size: Size, positions: [Int]) -> List<Block> {
   blocks
 }
 
+pub proof fn one_child_holds(block: Int, inner: Int) {
+  require block >= root
+  claim Int(holds(block, inner))
+    == Int(block == inner) + Int(holds(2 * block, inner)) + Int(holds(2 * block + 1, inner))
+
+  if inner >= root { one_child_holds(block, inner / 2) }
+}
+
 // How many of the blocks in low..high hold `inner`.
 spec fn times_held_in(low: Int, high: Int, inner: Int) -> Int {
   claim if inner < low or high <= low { result == 0 }

@@ -3,7 +3,9 @@
 // A reader is counted only in the blocks of its cover, so a position's readers are the sum of the
 // counts on the way from its leaf to the root.
 
-import ./blocks { Block }
+import ./blocks { Block, holds, times_held }
+
+part proofs/demand
 
 // A missing position, and the number of waiting tickets whose needs include it.
 pub data Blocker { position: Size, readers: Size }
@@ -18,14 +20,28 @@ pub type Demand {
   // For each block, its worst missing position, without the readers of the blocks above it.
   worst: List<Blocker?>,
 }
+  claim @readers.size == @worst.size and @worst.size % 2 == 0
+  claim is_current_except(@readers, @worst, 0)
 
 pub fn Demand.new(size: Size) -> Demand {
+  claim result.size() == size
+  claim every position in 0..size { result.is_missing(position) and result.load(position) == 0 }
+
   var worst = List<Blocker?>.filled(2 * size, none)
   for position in 0..size {
     worst[blocks.leaf(size, position)] = Blocker { position, readers: 0 }
   }
 
   for block in reverse blocks.root..size {
+    invariant worst.size == 2 * size
+    invariant every position in 0..size {
+      worst[size + position] == Blocker { position, readers: 0 }
+    }
+
+    invariant every done in max(block, blocks.root)..size {
+      worst[done] == worse_of(worst[2 * done], worst[2 * done + 1])
+    }
+
     worst[block] = worse_of(worst[2 * block], worst[2 * block + 1])
   }
 
@@ -33,19 +49,29 @@ pub fn Demand.new(size: Size) -> Demand {
 }
 
 pub fn Demand.add_reader(edit self, cover: [Block]) {
-  for block in cover { @change_readers(block, 1) }
+  claim @has_changed_by(old self, cover, 1)
+
+  @change_readers(cover, 1)
 }
 
 // The cover has to be one that was added.
 pub fn Demand.remove_reader(edit self, cover: [Block]) {
-  for block in cover { @change_readers(block, -1) }
+  claim @has_changed_by(old self, cover, -1)
+
+  @change_readers(cover, -1)
 }
 
 // Takes a position that's no longer missing out of the ranking.
 pub fn Demand.remove_position(edit self, position: Size) {
+  claim @size() == (old self).size()
+  claim every each in 0..@size() {
+    @load(each) == (old self).load(each)
+      and @is_missing(each) == ((old self).is_missing(each) and each != position)
+  }
+
   leaf = blocks.leaf(@size(), position)
   @worst[leaf] = none
-  @update_above(leaf)
+  update_above(@readers, edit @worst, leaf)
 }
 
 // A block that the ranking has yet to open. Its `worst` includes the readers above it.
@@ -53,22 +79,74 @@ type Candidate { block: Block, readers_above: Size, worst: Blocker }
 
 // The missing positions that have readers, worst first, up to the limit.
 pub fn Demand.ranking(self, limit: Size) -> List<Blocker> {
+  claim result.size <= limit and @is_top(result)
+  claim result.size == limit or every position in 0..@size() {
+    if @is_wanted(position) { lists(result, position) }
+  }
+
   var ranking = List<Blocker>(), candidates = Heap<Candidate>()
   if @size() > 0 { @offer(blocks.root, 0, edit candidates) }
-  while ranking.size < limit and candidates.pop(comes_first) is some(candidate) {
+  prove every position in 0..@size() { holds(blocks.root, @size() + position) } by {
+    root_holds(@size() + position)
+  }
+
+  while ranking.size < limit {
+    invariant @is_frontier(candidates.items()) and ranking.size <= limit and @is_top(ranking)
+    invariant @accounts_for_all(ranking, candidates.items())
+
+    spec frontier = candidates.items()
+    candidate = @pop_worst(edit candidates) else break
     if candidate.block >= @size() {
+      proof leaf_is_next(self, ranking, frontier, candidates.items(), candidate)
       ranking.push(candidate.worst)
     } else {
-      readers_above = candidate.readers_above + @readers[candidate.block]
-      @offer(2 * candidate.block, readers_above, edit candidates)
-      @offer(2 * candidate.block + 1, readers_above, edit candidates)
+      @open(candidate, edit candidates)
     }
   }
 
   ranking
 }
 
+fn Demand.pop_worst(self, edit candidates: Heap<Candidate>) -> Candidate? {
+  proved require @is_frontier(candidates.items())
+  claim @is_frontier(candidates.items())
+  claim if result is some(first) {
+    @is_popped(first, (old candidates).items(), candidates.items())
+  } else {
+    (old candidates).items().size == 0
+  }
+
+  candidates.pop(comes_first)
+}
+
+fn Demand.open(self, parent: Candidate, edit candidates: Heap<Candidate>) {
+  proved require @is_frontier(candidates.items()) and @is_sound(parent) and parent.block < @size()
+  claim @is_frontier(candidates.items())
+  claim @has_gained(parent.block, (old candidates).items(), candidates.items())
+
+  prove every position in 0..@size() {
+    Int(holds(parent.block, @size() + position))
+      == Int(holds(2 * parent.block, @size() + position))
+        + Int(holds(2 * parent.block + 1, @size() + position))
+  } by {
+    blocks.one_child_holds(parent.block, @size() + position)
+  }
+
+  readers_above = parent.readers_above + @readers[parent.block]
+  @offer(2 * parent.block, readers_above, edit candidates)
+  @offer(2 * parent.block + 1, readers_above, edit candidates)
+}
+
 fn Demand.offer(self, block: Block, readers_above: Size, edit candidates: Heap<Candidate>) {
+  proved require blocks.root <= block < @worst.size and readers_above == total(@readers, block / 2)
+  proved require @is_frontier(candidates.items())
+  claim @is_frontier(candidates.items())
+  claim @has_gained(block, (old candidates).items(), candidates.items())
+
+  prove every position in 0..@size() { @is_bounded(block, position) } by {
+    worst_is_a_bound(self, block, position)
+  }
+
   if with_more_readers(@worst[block], readers_above) is some(worst) and worst.readers > 0 {
     candidates.push(Candidate { block, readers_above, worst }, comes_first)
   }
@@ -76,21 +154,48 @@ fn Demand.offer(self, block: Block, readers_above: Size, edit candidates: Heap<C
 
 fn comes_first(a: Candidate, b: Candidate) -> Bool { is_worse(a.worst, b.worst) }
 
-fn Demand.size(self) -> Size { @worst.size / 2 }
+pub fn Demand.size(self) -> Size { @worst.size / 2 }
 
-fn Demand.change_readers(edit self, block: Block, change: Int) {
-  @readers[block] += change
-  @worst[block] = with_more_readers(@worst[block], change)
-  @update_above(block)
+fn Demand.change_readers(edit self, cover: [Block], change: Int) {
+  claim @has_changed_by(old self, cover, change)
+
+  for at, block in cover {
+    invariant @has_changed_by(old self, cover[..at], change)
+
+    @change_block(block, change)
+  }
 }
 
-fn Demand.update_above(edit self, changed: Block) {
+fn Demand.change_block(edit self, block: Block, change: Int) {
+  claim @size() == (old self).size()
+  claim every position in 0..@size() { @is_missing(position) == (old self).is_missing(position) }
+  claim every position in 0..@size() {
+    @load(position)
+      == (old self).load(position) + if holds(block, @size() + position) { change } else { 0 }
+  } by {
+    total_changes(old @readers, @readers, block, @size() + position)
+  }
+
+  @readers[block] += change
+  @worst[block] = with_more_readers(@worst[block], change)
+  update_above(@readers, edit @worst, block)
+}
+
+fn update_above(readers: [Size], edit worst: List<Blocker?>, changed: Block) {
+  proved require readers.size == worst.size and worst.size % 2 == 0 and changed < worst.size
+  proved require is_current_except(readers, worst, changed / 2)
+  claim worst.size == old worst.size and is_current_except(readers, worst, 0)
+  claim every leaf in worst.size / 2..worst.size { worst[leaf] == (old worst)[leaf] }
+
   var block = changed / 2
   while block >= blocks.root {
-    below = worse_of(@worst[2 * block], @worst[2 * block + 1])
-    worst = with_more_readers(below, @readers[block])
-    if worst == @worst[block] { return }
-    @worst[block] = worst
+    invariant worst.size == old worst.size and block < worst.size / 2
+    invariant is_current_except(readers, worst, block)
+    invariant every leaf in worst.size / 2..worst.size { worst[leaf] == (old worst)[leaf] }
+
+    current = with_more_readers(worse_of(worst[2 * block], worst[2 * block + 1]), readers[block])
+    if current == worst[block] { return }
+    worst[block] = current
     block /= 2
   }
 }
@@ -103,4 +208,45 @@ fn worse_of(a: Blocker?, b: Blocker?) -> Blocker? {
 
 fn with_more_readers(blocker: Blocker?, more: Int) -> Blocker? {
   blocker.map(found => Blocker { ..found, readers: found.readers + more })
+}
+
+pub spec fn Demand.is_missing(self, position: Int) -> Bool {
+  0 <= position < @size() and @worst[@size() + position] is not none
+}
+
+// The number of readers whose covers hold a position.
+pub spec fn Demand.load(self, position: Int) -> Int { total(@readers, @size() + position) }
+
+pub spec fn Demand.is_wanted(self, position: Int) -> Bool {
+  @is_missing(position) and @load(position) > 0
+}
+
+pub spec fn Demand.has_changed_by(self, before: Demand, cover: [Block], change: Int) -> Bool {
+  @size() == before.size() and every position in 0..@size() {
+    @is_missing(position) == before.is_missing(position)
+      and @load(position) == before.load(position) + change * times_held(cover, @size() + position)
+  }
+}
+
+pub spec fn lists(ranking: [Blocker], position: Int) -> Bool {
+  any blocker in ranking { blocker.position == position }
+}
+
+pub spec fn Blocker.outranks(self, position: Int, readers: Int) -> Bool {
+  @readers > readers or (@readers == readers and @position < position)
+}
+
+// Whether this is the start of the full ranking.
+pub spec fn Demand.is_top(self, ranking: [Blocker]) -> Bool {
+  (every blocker in ranking {
+    @is_wanted(blocker.position) and blocker.readers == @load(blocker.position)
+  })
+    and (every j in 0..ranking.size, i in 0..j {
+      ranking[i].outranks(ranking[j].position, ranking[j].readers)
+    })
+    and every position in 0..@size(), blocker in ranking {
+      if @is_wanted(position) and not lists(ranking, position) {
+        blocker.outranks(position, @load(position))
+      }
+    }
 }

@@ -16,14 +16,6 @@ proof fn leaf_count(marks: [Bool], block: Int) {
   )
 }
 
-proof fn one_child_holds(block: Int, inner: Int) {
-  require block >= blocks.root
-  claim Int(holds(block, inner))
-    == Int(block == inner) + Int(holds(2 * block, inner)) + Int(holds(2 * block + 1, inner))
-
-  if inner >= blocks.root { one_child_holds(block, inner / 2) }
-}
-
 proof fn parent_count(marks: [Bool], block: Int) {
   require blocks.root <= block < marks.size
   claim unmarked_below(marks, block)
@@ -34,7 +26,7 @@ proof fn parent_count(marks: [Bool], block: Int) {
       == Int(holds(2 * block, marks.size + position))
         + Int(holds(2 * block + 1, marks.size + position))
   } by {
-    one_child_holds(block, marks.size + position)
+    blocks.one_child_holds(block, marks.size + position)
   }
 }
 
