@@ -73,3 +73,8 @@ pub spec fn WriteOnceArray.keeps_cells_of(self, before: WriteOnceArray<T>) -> Bo
     cell is :missing or identical(@cells[position], cell)
   }
 }
+
+// The number of waiting tickets whose needs include a position.
+pub spec fn WriteOnceArray.readers_of(self, position: Int) -> Int {
+  @readers.waiting.values().count(waiter => waiter.need.includes(position))
+}

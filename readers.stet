@@ -12,6 +12,10 @@ type Readers {
   failures: Countdown,
   demand: Demand,
 }
+  claim every position in 0..@demand.size() {
+    @demand.load(position)
+      == @waiting.values().sum(waiter => times_held(waiter.goal.cover, @demand.size() + position))
+  }
 
 fn Readers.new(size: Size) -> Readers {
   Readers { fills: Countdown.new(size), failures: Countdown.new(size), demand: Demand.new(size) }
@@ -19,6 +23,7 @@ fn Readers.new(size: Size) -> Readers {
 
 // The goal has to be neither met nor impossible.
 fn Readers.add(edit self, take need: Need, take goal: Goal) -> Ticket {
+  proved require not @waiting.has(@tickets_issued)
   proved require is_cover(@fills.marks().size, goal.cover)
   proved require is_cover(@failures.marks().size, goal.cover)
 
@@ -52,6 +57,7 @@ fn Readers.settle(
   proved require position < before.size and before[position] == :missing and state != :missing
   proved require @are_indexed(before) and @are_undecided(before)
   claim @are_indexed(after) and @are_undecided(after)
+  claim if has_gaps_of(old @demand, before) { has_gaps_of(@demand, after) }
   claim is_in_order(result) and @tickets_issued == old @tickets_issued
   claim every ticket: Ticket {
     result.has(ticket) == (old self).is_settled_by(ticket.number, state, after)
@@ -94,9 +100,11 @@ fn Readers.mark(
 
 fn Readers.remove_all(edit self, numbers: [Int]) {
   claim @has_removed_just(old self, numbers)
+  claim has_same_gaps(@demand, old @demand)
 
   for at, number in numbers {
     invariant @has_removed_just(old self, numbers[..at])
+    invariant has_same_gaps(@demand, old @demand)
 
     @remove(number)
   }

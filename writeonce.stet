@@ -51,6 +51,7 @@ pub type WriteOnceArray<T: Owned> { cells: List<Cell<T>>, readers: Readers }
   // Nobody is left waiting for a need that's met or impossible.
   claim @readers.are_undecided(@states())
   claim @readers.are_indexed(@states())
+  claim has_gaps_of(@readers.demand, @states())
   // A cell that's filled or failed never changes.
   claim every pub method { @keeps_cells_of(old self) }
   // A ticket that's settled or canceled never waits again.
@@ -91,6 +92,27 @@ pub fn WriteOnceArray.waiting_for(self, ticket: Ticket) -> read Need? {
 // The missing positions that are holding up the most readers, worst first, up to the limit. Ties go
 // to the lower position, and a position that nobody is waiting on is left out.
 pub fn WriteOnceArray.blockers(self, limit: Size) -> List<Blocker> {
+  // Each is missing, and has its true count.
+  claim every blocker in result {
+    @state(blocker.position) == :missing
+      and blocker.readers == @readers_of(blocker.position)
+      and blocker.readers > 0
+  }
+
+  claim result.size <= limit
+  claim every j in 0..result.size, i in 0..j {
+    result[i].outranks(result[j].position, result[j].readers)
+  }
+
+  // A position with readers is only left out if the report is full of worse ones.
+  claim every position, state in @states() {
+    if state == :missing and @readers_of(position) > 0 and not demand.lists(result, position) {
+      result.size == limit
+        and every blocker in result { blocker.outranks(position, @readers_of(position)) }
+    }
+  }
+
+  prove every position in 0..@size() { @readers.demand.load(position) == @readers_of(position) }
   @readers.demand.ranking(limit)
 }
 

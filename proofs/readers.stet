@@ -16,6 +16,16 @@ spec fn Readers.has_marks_of(self, states: [State]) -> Bool {
   @fills.marks() == marks_of(states, :filled) and @failures.marks() == marks_of(states, :failed)
 }
 
+spec fn has_gaps_of(demand: Demand, states: [State]) -> Bool {
+  demand.size() == states.size
+    and every position, state in states { demand.is_missing(position) == (state == :missing) }
+}
+
+spec fn has_same_gaps(a: Demand, b: Demand) -> Bool {
+  a.size() == b.size()
+    and every position in 0..a.size() { a.is_missing(position) == b.is_missing(position) }
+}
+
 spec fn Readers.watches_goal(self, number: Int, goal: Goal) -> Bool {
   @fills.target(number) is some(filled)
     and filled.cover == goal.cover
