@@ -145,3 +145,12 @@ test "the blockers are the missing positions with the most readers, and ties go 
 test "with no readers there are no blockers" {
   expect WriteOnceArray<Int>.new(each(0, 1, 5)).blockers(99) == []
 }
+
+test "each refusal says what was wrong" {
+  expect "{WriteError.out_of_bounds(-1)}" == "position -1 is outside the array"
+  expect "{WriteError.already_filled(2)}" == "cell 2 is already filled"
+  expect "{WriteError.already_failed(2)}" == "cell 2 has already failed"
+  expect "{NeedError.out_of_bounds(9)}" == "position 9 is outside the array"
+  expect "{NeedError.bad_range(2, 1)}" == "the range 2..1 runs backward or goes outside the array"
+  expect "{NeedError.bad_count(5)}" == "the count 5 is negative or larger than its range"
+}
