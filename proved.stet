@@ -36,13 +36,10 @@ pub fn perform_all(edit array: WriteOnceArray<Text>, calls: [Call]) -> List<Tick
 
   var settled = List<Ticket>()
   for call in calls {
-    invariant every j in 0..settled.size, i in 0..j { settled[i] != settled[j] }
     invariant every ticket in settled { array.is_over(ticket) and not (old array).is_over(ticket) }
     invariant every ticket: Ticket {
       if (old array).is_over(ticket) { array.is_over(ticket) }
     }
-
-    invariant array.keeps_cells_of(old array)
 
     settled.append(perform(edit array, call))
   }

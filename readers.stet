@@ -94,7 +94,6 @@ fn Readers.mark(
   claim every j in 0..result.size, i in 0..j { result[i] < result[j] }
 
   proof counts_decide_waiters(@waiting, after)
-  proof marks_after(before, position, state)
   if state == :filled { @fills.mark(position) } else { @failures.mark(position) }
 }
 
@@ -104,7 +103,6 @@ fn Readers.remove_all(edit self, numbers: [Int]) {
 
   for at, number in numbers {
     invariant @has_removed_just(old self, numbers[..at])
-    invariant has_same_gaps(@demand, old @demand)
 
     @remove(number)
   }

@@ -39,13 +39,9 @@ pub fn of_range(size: Size, from: Size, to: Size) -> List<Block> {
   }
 
   var blocks = List<Block>(), low = leaf(size, from), high = leaf(size, to)
-  prove every position in 0..size {
-    times_held_in(low, high, size + position) == Int(from <= position < to)
-  }
 
   while low < high {
     invariant low <= high <= 2 * size and high <= 2 * low
-    invariant every block in blocks { root <= block < 2 * size }
     invariant every position in 0..size {
       times_held(blocks, size + position) + times_held_in(low, high, size + position)
         == Int(from <= position < to)

@@ -35,11 +35,6 @@ pub fn Counters.new(size: Size) -> Counters {
 
   var unmarked = List<Size>.filled(2 * size, 1)
   for block in reverse blocks.root..size {
-    invariant unmarked.size == 2 * size
-    invariant every done in max(block, blocks.root)..2 * size {
-      unmarked[done] == unmarked_below(marks, done)
-    }
-
     proof parent_count(marks, block)
     unmarked[block] = unmarked[2 * block] + unmarked[2 * block + 1]
   }
@@ -115,24 +110,11 @@ pub fn Counters.mark(edit self, position: Size) -> List<Int> {
   leaf = blocks.leaf(@unmarked.size / 2, position)
   var rung = List<Int>(), block = leaf
   while block >= blocks.root {
-    invariant @unmarked.size == old @unmarked.size and block < @unmarked.size
     invariant every each in 0..@unmarked.size {
       @unmarked[each] == (old @unmarked)[each] - Int(each > block and holds(each, leaf))
     }
 
     invariant every each in 0..=block { holds(each, leaf) == holds(each, block) }
-    invariant every id: Int, alarm: Alarm {
-      if hears(old @listeners, id, alarm) {
-        is_served(
-          @listeners,
-          rung,
-          id,
-          alarm,
-          rings_of(old @unmarked, alarm.block, alarm.level),
-          rings_of(@unmarked, alarm.block, alarm.level),
-        )
-      }
-    }
 
     @unmarked[block] -= 1
     ring(edit @listeners, block, @unmarked[block], edit rung)
@@ -164,7 +146,6 @@ fn ring(edit listeners: Listeners, block: Block, count: Size, edit rung: List<In
 
   var level: Level = 0
   while count >> level != (count + 1) >> level {
-    invariant every id in old rung { rung.has(id) }
     invariant every id: Int, each: Alarm {
       if hears(old listeners, id, each) {
         if each.block == block and each.level < level {
@@ -182,10 +163,6 @@ fn ring(edit listeners: Listeners, block: Block, count: Size, edit rung: List<In
     }
 
     level += 1
-  }
-
-  prove every higher in level..64 { count >> higher == (count + 1) >> higher } by {
-    stays_quiet(count, level, higher)
   }
 }
 

@@ -33,11 +33,6 @@ pub fn Demand.new(size: Size) -> Demand {
   }
 
   for block in reverse blocks.root..size {
-    invariant worst.size == 2 * size
-    invariant every position in 0..size {
-      worst[size + position] == Blocker { position, readers: 0 }
-    }
-
     invariant every done in max(block, blocks.root)..size {
       worst[done] == worse_of(worst[2 * done], worst[2 * done + 1])
     }
@@ -91,8 +86,8 @@ pub fn Demand.ranking(self, limit: Size) -> List<Blocker> {
   }
 
   while ranking.size < limit {
-    invariant @is_frontier(candidates.items()) and ranking.size <= limit and @is_top(ranking)
-    invariant @accounts_for_all(ranking, candidates.items())
+    // The ranking is right so far, and each wanted position that it lacks is in one candidate.
+    invariant @is_top(ranking) and @accounts_for_all(ranking, candidates.items())
 
     spec frontier = candidates.items()
     candidate = @pop_worst(edit candidates) else break
@@ -159,11 +154,7 @@ pub fn Demand.size(self) -> Size { @worst.size / 2 }
 fn Demand.change_readers(edit self, cover: [Block], change: Int) {
   claim @has_changed_by(old self, cover, change)
 
-  for at, block in cover {
-    invariant @has_changed_by(old self, cover[..at], change)
-
-    @change_block(block, change)
-  }
+  for block in cover { @change_block(block, change) }
 }
 
 fn Demand.change_block(edit self, block: Block, change: Int) {
@@ -189,9 +180,8 @@ fn update_above(readers: [Size], edit worst: List<Blocker?>, changed: Block) {
 
   var block = changed / 2
   while block >= blocks.root {
-    invariant worst.size == old worst.size and block < worst.size / 2
+    // Only this block can be out of date, so the walk can stop as soon as it isn't.
     invariant is_current_except(readers, worst, block)
-    invariant every leaf in worst.size / 2..worst.size { worst[leaf] == (old worst)[leaf] }
 
     current = with_more_readers(worse_of(worst[2 * block], worst[2 * block + 1]), readers[block])
     if current == worst[block] { return }

@@ -14,12 +14,6 @@ spec fn Goal.stands_for(self, need: Need, size: Int) -> Bool {
 
 spec fn marks_of(states: [State], marked: State) -> [Bool] { states.map(state => state == marked) }
 
-// How many of a need's cells are in some other state than this.
-spec fn count_except(need: Need, states: [State], state: State) -> Int {
-  range_list(0, states.size)
-    .count(position => need.includes(position) and states[position] != state)
-}
-
 proof fn range_width(size: Int, from: Int, to: Int) {
   require 0 <= from <= to <= size
   claim range_list(0, size).count(position => from <= position < to) == to - from
@@ -54,7 +48,6 @@ proof fn cover_counts_need(goal: Goal, need: Need, states: [State], state: State
     goal.width == to - from and unmarked == states[from..to].count(each => each != state)
   }
 
-  prove unmarked == count_except(need, states, state)
   prove goal.width - unmarked == range_list(0, states.size)
     .count(position => need.includes(position) and states[position] == state)
   if need is :any_of(_, from, to) {

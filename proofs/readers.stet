@@ -83,19 +83,6 @@ proof fn counts_decide_waiters(waiting: Map<Int, Waiter>, states: [State]) {
   }
 }
 
-proof fn marks_after(states: [State], position: Int, state: State) {
-  spec after = states.with_item_at(position, state)
-
-  require 0 <= position < states.size, states[position] == :missing, state != :missing
-
-  claim marks_of(after, state) == marks_of(states, state).with_item_at(position, true)
-  claim if state == :filled {
-    marks_of(after, :failed) == marks_of(states, :failed)
-  } else {
-    marks_of(after, :filled) == marks_of(states, :filled)
-  }
-}
-
 // A fill makes no need impossible, and a failure meets none.
 proof fn only_one_way(waiting: Map<Int, Waiter>, states: [State], position: Int, state: State) {
   spec after = states.with_item_at(position, state)
@@ -110,10 +97,6 @@ proof fn only_one_way(waiting: Map<Int, Waiter>, states: [State], position: Int,
       waiter.need.is_met(after) == waiter.need.is_met(states)
     }
   }
-
-  marks_after(states, position, state)
-  counts_decide_waiters(waiting, states)
-  counts_decide_waiters(waiting, after)
 }
 
 proof fn removal_restores(

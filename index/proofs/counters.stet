@@ -4,10 +4,6 @@ proof fn leaf_count(marks: [Bool], block: Int) {
   require marks.size <= block < 2 * marks.size
   claim unmarked_below(marks, block) == Int(not marks[block - marks.size])
 
-  prove every position in 0..marks.size {
-    holds(block, marks.size + position) == (block == marks.size + position)
-  }
-
   count_differs_at(
     range_list(0, marks.size),
     block - marks.size,
@@ -34,12 +30,6 @@ proof fn count_after_mark(marks: [Bool], marked: Int, block: Int) {
   require 0 <= marked < marks.size, not marks[marked]
   claim unmarked_below(marks.with_item_at(marked, true), block)
     == unmarked_below(marks, block) - Int(holds(block, marks.size + marked))
-}
-
-// If an alarm doesn't ring, then nor does any at a higher level.
-proof fn stays_quiet(count: Size, level: Level, higher: Level) {
-  require level <= higher, count >> level == (count + 1) >> level
-  claim count >> higher == (count + 1) >> higher
 }
 
 proof fn counts_add_up(counters: Counters, cover: [Block]) {
@@ -97,11 +87,6 @@ pub proof fn rings_at_most_once(
   }
 
   claim rings(after.unmarked, cover, level) >= rings(before.unmarked, cover, level) - 1
-
-  prove every block in cover {
-    rings_of(after.unmarked, block, level)
-      >= rings_of(before.unmarked, block, level) - Int(holds(block, leaf))
-  }
 
   prove rings(after.unmarked, cover, level)
     >= rings(before.unmarked, cover, level) - times_held(cover, leaf)

@@ -53,8 +53,6 @@ proof fn worst_is_a_bound(demand: Demand, block: Int, position: Int) {
   decreases demand.worst.size - block
   claim demand.is_bounded(block, position)
 
-  prove is_current(demand.readers, demand.worst, block)
-
   blocks.one_child_holds(block, demand.size() + position)
   if block < demand.size() {
     worst_is_a_bound(demand, 2 * block, position)
@@ -135,20 +133,6 @@ proof fn leaf_is_next(
 
   claim demand.accounts_for_all(ranking + [leaf.worst], after)
   claim demand.is_top(ranking + [leaf.worst])
-
-  prove is_current(demand.readers, demand.worst, leaf.block)
-  prove leaf.block == size + leaf.worst.position
-  prove demand.is_wanted(leaf.worst.position)
-    and leaf.worst.readers == demand.load(leaf.worst.position)
-  prove every position in 0..size {
-    holds(leaf.block, size + position) == (position == leaf.worst.position)
-  }
-
-  prove not lists(ranking, leaf.worst.position)
-  prove every position in 0..size {
-    lists(ranking + [leaf.worst], position)
-      == (lists(ranking, position) or position == leaf.worst.position)
-  }
 
   prove every position in 0..size {
     if demand.is_wanted(position) and not lists(ranking + [leaf.worst], position) {
