@@ -1,6 +1,6 @@
 // Laws about any series of calls. This file is only here for its proofs, and can't be imported.
 
-import ./writeonce { Need, Ticket, WriteOnceArray }
+import ./writeonce { Blocker, Need, Ticket, WriteOnceArray }
 
 pub type Call = write(Int, Text) | mark_failed(Int) | register(Need) | cancel(Ticket)
 
@@ -70,4 +70,11 @@ pub fn write_and_wake(
 pub proof fn nobody_waits_forever(array: WriteOnceArray<Text>, ticket: Ticket) {
   require every state in array.states() { state != :missing }
   claim array.waiting_for(ticket) is none
+}
+
+// A scheduler that works on the worst blocker is never sent to a cell that's filled or failed.
+pub fn next_job(array: WriteOnceArray<Text>) -> Blocker? {
+  claim if result is some(blocker) { array.state(blocker.position) == :missing }
+
+  array.blockers(1).first()
 }
