@@ -21,11 +21,20 @@ fn Readers.new(size: Size) -> Readers {
   Readers { fills: Countdown.new(size), failures: Countdown.new(size), demand: Demand.new(size) }
 }
 
-// The goal has to be neither met nor impossible.
-fn Readers.add(edit self, take need: Need, take goal: Goal) -> Ticket {
-  proved require not @waiting.has(@tickets_issued)
-  proved require is_cover(@fills.marks().size, goal.cover)
-  proved require is_cover(@failures.marks().size, goal.cover)
+// The need has to be neither met nor impossible.
+fn Readers.add(
+  edit self,
+  take need: Need,
+  take goal: Goal,
+  states: ProofOnly<List<State>>,
+) -> Ticket {
+  proved require @are_indexed(states) and goal.stands_for(need, states.size)
+  claim @are_indexed(states) and has_same_gaps(@demand, old @demand)
+  claim result.number == old @tickets_issued and @tickets_issued == result.number + 1
+  claim @waiting.get(result.number) is some(waiter) and waiter.need == old need
+  claim every other: Int {
+    other == result.number or @waiting.get(other) == (old @waiting).get(other)
+  }
 
   number = @tickets_issued
   @tickets_issued += 1

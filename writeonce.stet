@@ -112,7 +112,7 @@ pub fn WriteOnceArray.blockers(self, limit: Size) -> List<Blocker> {
     }
   }
 
-  prove every position in 0..@size() { @readers.demand.load(position) == @readers_of(position) }
+  proof loads_count_waiters(@readers, @states())
   @readers.demand.ranking(limit)
 }
 
@@ -141,7 +141,7 @@ pub fn WriteOnceArray.register(edit self, take need: Need) -> Registration fails
   proof goal_decides_need(goal, need, @states())
   if goal.width - @readers.fills.unmarked_in(goal.cover) >= goal.count { return :ready }
   if @readers.failures.unmarked_in(goal.cover) < goal.count { return :impossible }
-  :waiting(@readers.add(need, goal))
+  :waiting(@readers.add(need, goal, proof_only(@states())))
 }
 
 // Fills a cell, and returns the tickets that this satisfies, in the order they were registered.

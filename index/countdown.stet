@@ -82,34 +82,7 @@ pub fn Countdown.mark(edit self, position: Size) -> List<Int> {
     rings_at_most_once(old @counters, @counters, position, watch.target.cover, watch.level)
   }
 
-  var reached = List<Int>()
-  for at, id in rung {
-    invariant every each, watch in @watches {
-      watch.is_armed(each, @counters, Int(rung[at..].has(each)))
-    }
-
-    invariant @marks() == (old self).marks().with_item_at(position, true)
-    invariant every each: Int {
-      @target(each) == if reached.has(each) { none } else { (old self).target(each) }
-    }
-
-    invariant every each in reached {
-      (old self).target(each) is some(target) and target.is_reached(@marks())
-    }
-
-    invariant every j in 0..reached.size, i in 0..j { reached[i] != reached[j] }
-
-    edit watch = @watches.get(id) else panic("only a current watch listens")
-    watch.rings_left -= 1
-    if watch.rings_left > 0 { continue }
-
-    @counters.stop_listening(id, watch.target.cover, watch.level)
-    if not watch.arm(id, edit @counters) {
-      @watches.swap_remove(id)
-      reached.push(id)
-    }
-  }
-
+  var reached = count_rings(edit @watches, rung, edit @counters)
   prove every _, watch in @watches { not watch.target.is_reached(@counters.marks) } by {
     level_zero_counts(@counters, watch.target.cover)
     rings_are_rounded_down(@counters.unmarked, watch.target.cover, watch.level)
@@ -117,6 +90,56 @@ pub fn Countdown.mark(edit self, position: Size) -> List<Int> {
 
   reached.sort()
   reached
+}
+
+// Tells each of these watches of a ring, and returns those that this ends.
+fn count_rings(edit watches: Map<Int, Watch>, rung: [Int], edit counters: Counters) -> List<Int> {
+  proved require every _, watch in watches { is_cover(counters.marks.size, watch.target.cover) }
+  proved require every id, watch in watches { watch.is_armed(id, counters, Int(rung.has(id))) }
+  claim every id, watch in watches { watch.is_armed(id, counters, 0) }
+  claim counters.marks == old counters.marks
+  claim has_ended_just(watches, old watches, result, counters.marks)
+
+  var reached = List<Int>()
+  for at, id in rung {
+    invariant every each, watch in watches {
+      watch.is_armed(each, counters, Int(rung[at..].has(each)))
+    }
+
+    invariant counters.marks == old counters.marks
+    invariant has_ended_just(watches, old watches, reached, counters.marks)
+
+    if count_ring(edit watches, id, edit counters) { reached.push(id) }
+  }
+
+  reached
+}
+
+// Tells a watch of one ring. If that brings it to its target, ends it and returns true.
+fn count_ring(edit watches: Map<Int, Watch>, id: Int, edit counters: Counters) -> Bool {
+  proved require every _, watch in watches { is_cover(counters.marks.size, watch.target.cover) }
+  claim counters.keeps_listeners(old counters, id)
+  claim every other: Int {
+    other == id or watches.get(other) == (old watches).get(other)
+  }
+
+  claim (old watches).get(id) is some(was)
+    and if result {
+      not watches.has(id) and was.target.is_reached(counters.marks)
+    } else {
+      watches.get(id) is some(now)
+        and now.target == was.target
+        and if was.is_armed(id, old counters, 1) { now.is_armed(id, counters, 0) }
+    }
+
+  edit watch = watches.get(id) else panic("only a current watch listens")
+  watch.rings_left -= 1
+  if watch.rings_left > 0 { return false }
+
+  counters.stop_listening(id, watch.target.cover, watch.level)
+  if watch.arm(id, edit counters) { return false }
+  watches.swap_remove(id)
+  true
 }
 
 // Listens at the highest level that's sure to ring by the time the target is reached. Returns false
@@ -154,4 +177,20 @@ spec fn Watch.is_armed(self, id: Int, counters: Counters, unheard: Int) -> Bool 
     and @rings_left > 0
     and @rings_left - unheard
       <= rings(counters.unmarked, @target.cover, @level) - (@target.spare >> @level)
+}
+
+// Just these watches are gone. Each is listed once, and had reached its target.
+spec fn has_ended_just(
+  watches: Map<Int, Watch>,
+  before: Map<Int, Watch>,
+  ended: [Int],
+  marks: [Bool],
+) -> Bool {
+  (every id: Int {
+    watches.get(id)?.target == if ended.has(id) { none } else { before.get(id)?.target }
+  })
+    and (every id in ended {
+      before.get(id) is some(watch) and watch.target.is_reached(marks)
+    })
+    and every j in 0..ended.size, i in 0..j { ended[i] != ended[j] }
 }

@@ -67,9 +67,17 @@ pub fn Counters.listen(edit self, id: Int, cover: [Block], level: Level) {
   }
 
   for block in cover {
-    if @unmarked[block] >> level == 0 { continue }
-    @listeners.get_or_insert(Alarm { block, level }, Set()).add(id)
+    if @unmarked[block] >> level > 0 { add_listener(edit @listeners, id, Alarm { block, level }) }
   }
+}
+
+fn add_listener(edit listeners: Listeners, id: Int, alarm: Alarm) {
+  claim every other: Int, each: Alarm {
+    hears(listeners, other, each)
+      == (hears(old listeners, other, each) or (other == id and each == alarm))
+  }
+
+  listeners.get_or_insert(alarm, Set()).add(id)
 }
 
 pub fn Counters.stop_listening(edit self, id: Int, cover: [Block], level: Level) {

@@ -30,20 +30,30 @@ proof fn range_count(states: [State], from: Int, to: Int, state: State) {
     == states[from..to].count(each => each != state)
 }
 
+spec fn all_are(need: Need, states: [State], state: State) -> Bool {
+  opaque
+
+  every position in 0..states.size {
+    if need.includes(position) { states[position] == state }
+  }
+}
+
+spec fn none_is(need: Need, states: [State], state: State) -> Bool {
+  opaque
+
+  every position in 0..states.size {
+    if need.includes(position) { states[position] != state }
+  }
+}
+
 proof fn cover_counts_need(goal: Goal, need: Need, states: [State], state: State) {
   spec unmarked = unmarked_count(marks_of(states, state), goal.cover)
 
   require goal.stands_for(need, states.size)
 
   claim 0 <= unmarked <= goal.width
-  claim (unmarked == 0) == every position in 0..states.size {
-    if need.includes(position) { states[position] == state }
-  }
-
-  claim (unmarked == goal.width) == every position in 0..states.size {
-    if need.includes(position) { states[position] != state }
-  }
-
+  claim (unmarked == 0) == all_are(need, states, state)
+  claim (unmarked == goal.width) == none_is(need, states, state)
   claim if need is :any_of(_, from, to) {
     goal.width == to - from and unmarked == states[from..to].count(each => each != state)
   }
@@ -56,6 +66,12 @@ proof fn cover_counts_need(goal: Goal, need: Need, states: [State], state: State
   }
 }
 
+proof fn whole_need_is_decided(need: Need, states: [State]) {
+  require need.fits(states.size), need is not :any_of(_, _, _)
+  claim need.is_met(states) == all_are(need, states, :filled) by { cases need }
+  claim need.is_impossible(states) == not none_is(need, states, :failed) by { cases need }
+}
+
 proof fn goal_decides_need(goal: Goal, need: Need, states: [State]) {
   require goal.stands_for(need, states.size)
   claim need.is_met(states)
@@ -65,4 +81,13 @@ proof fn goal_decides_need(goal: Goal, need: Need, states: [State]) {
 
   cover_counts_need(goal, need, states, :filled)
   cover_counts_need(goal, need, states, :failed)
+
+  // Taking the kinds of need apart keeps the search short.
+  if need is :any_of(_, from, to) {
+    prove states[from..to].count(state => state == :filled)
+        + states[from..to].count(state => state != :filled)
+      == to - from
+  } else {
+    whole_need_is_decided(need, states)
+  }
 }

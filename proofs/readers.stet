@@ -122,3 +122,11 @@ proof fn removal_restores(
   claim end.are_indexed(after)
   claim end.are_undecided(after) by { only_one_way(start.waiting, states, position, state) }
 }
+
+proof fn loads_count_waiters(readers: Readers, states: [State]) {
+  require readers.are_indexed(states), readers.demand.size() == states.size
+  claim every position in 0..states.size {
+    readers.demand.load(position)
+      == readers.waiting.values().count(waiter => waiter.need.includes(position))
+  }
+}
