@@ -21,3 +21,11 @@
 6. The report of what's holding readers up names only missing positions, with their true counts,
    worst first.
 7. A write doesn't check every waiter.
+
+## Other rules
+- A need for nothing (an empty range, an empty list or a count of 0) is ready at once.
+- A count that's negative or larger than its range is refused as a mistake, and not called impossible.
+- A position that a list repeats counts once.
+- The report of blockers leaves out positions that nobody is waiting on.
+- A second write is compared by `==`, and the first value is the one kept. So a repeated NaN is refused.
+- The array doesn't remember how a ticket ended. To ask again, register the same need.

@@ -1,4 +1,92 @@
 # writeonce
 
 An array whose cells are each filled a single time, in any order, and which tells waiting readers
-when the cells they need are complete.
+when the cells they need are complete. Use it when many jobs each produce part of a result, and later
+jobs need to know when their inputs are ready.
+
+Add it to a Stet project with `stet add PATH/TO/THIS/FOLDER local/writeonce`.
+
+```stet
+import local/writeonce { WriteOnceArray }
+
+fn main() {
+  var parts = WriteOnceArray<Text>.new(4)
+  ticket = match parts.register(:range(0, 2)) {
+    :waiting(issued) => issued
+    :ready | :impossible => return  // The cells had already decided it.
+  }
+
+  _ = parts.write(1, "world")  // This satisfies nobody.
+  for blocker in parts.blockers(limit: 3) { Console.print("waiting on {blocker.position}") }
+
+  if parts.write(0, "hello").has(ticket) {
+    for position in 0..2 { Console.print(parts.get(position) else panic("the range is filled")) }
+  }
+}
+```
+
+That prints `waiting on 0`, `hello` and `world`. [demo/main.stet](demo/main.stet) is a fuller program
+to start from, with several readers and a failure. `stet build demo/main.stet -o tmp/demo` builds it.
+
+## Needs
+
+Positions count from 0, and a range leaves out its `to`.
+
+| Need | It's met when | It's impossible when |
+|-|-|-|
+| `:range(from, to)` | every cell in the range is filled | one of them fails |
+| `:positions([4, 0, 9])` | every listed cell is filled | one of them fails |
+| `:any_of(count, from, to)` | `count` cells in the range are filled | fewer than `count` haven't failed |
+
+## Calls
+
+| Call | What it does |
+|-|-|
+| `WriteOnceArray<T>.new(size)` | Makes an array of missing cells. Its size is fixed. |
+| `register(need)` | Returns `:waiting(ticket)`, or `:ready` or `:impossible` if there's nothing to wait for. It fails with a `NeedError` if the need doesn't fit the array. |
+| `write(position, value)` | Fills a cell, and returns the tickets that this satisfies. |
+| `mark_failed(position)` | Gives up on a cell, and returns the tickets that this makes impossible. |
+| `cancel(ticket)` | Withdraws a ticket. It returns false if that was no longer waiting. |
+| `blockers(limit)` | Returns the missing positions that the most tickets are waiting on, with their counts. Ties go to the lower position. |
+| `get(position)`, `state(position)`, `size()` | Read the cells. A state is `:missing`, `:filled` or `:failed`. |
+| `waiting_for(ticket)`, `waiting_count()` | Say what a ticket still waits for, and how many are waiting. |
+
+Repeating a write with an `==` value, or repeating a failure, does nothing. Any other change to a cell
+that's filled or failed is refused with a `WriteError`, and so is a position outside the array.
+
+The array never blocks or calls back, so waking a reader is up to you. A ticket can be a Map's key, and
+is only good for the array that issued it. [tests/sharing.tests](tests/sharing.tests) shows how
+workers can share an array.
+
+## Speed
+
+A write costs O(log n) in an array of n cells, plus the tickets that it visits. A ticket for a range,
+or for any few cells of one, is visited O(log² n) times in its whole life, and a list once for each
+position. [index/countdown.stet](index/countdown.stet) says how. `blockers` doesn't scan the cells or
+the tickets either, so it can be called after every write.
+
+In [bench/main.stet](bench/main.stet), filling a million cells takes under a second with no readers,
+and up to about 5 seconds with 100,000 of them. Registering takes under 10 µs. An array of Ints takes
+about 90 bytes a cell, and a waiting ticket for a long range about 2 KB.
+
+## What's proved
+
+- A filled cell never changes, and a failed one stays failed. A write is accepted exactly when its
+  cell is missing or holds an equal value.
+- A write returns exactly the waiting tickets whose needs it meets, and a failure exactly those that it
+  makes impossible. No other ticket is affected, and none is left waiting once its need is decided.
+- No ticket is settled twice, or after it's canceled.
+- Tickets that are settled together come back in registration order.
+- `register` accepts every need that fits the array, and answers `:ready` or `:impossible` exactly when
+  that's so.
+- A call that's refused changes nothing.
+- `blockers` lists the missing positions with the most readers, in order and with their true counts.
+
+[meaning.stet](meaning.stet) defines the claims' terms, and [proved.stet](proved.stet) has the laws
+about a series of calls. The proofs are checked for arrays of Text, and are about calls that return.
+
+## What's only tested
+
+That calls finish without a panic, that a write visits few waiters, and which error a refusal gives.
+The tests also compare the package with a plain model that checks every waiter. Indexes, sums and three
+assumptions about the package's own bookkeeping are checked at run time.
