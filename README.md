@@ -66,7 +66,7 @@ position. [index/countdown.stet](index/countdown.stet) says how. `blockers` does
 the tickets either, so it can be called after every write.
 
 In [bench/main.stet](bench/main.stet), filling a million cells takes under a second with no readers,
-and up to about 5 seconds with 100,000 of them. Registering takes under 10 µs. An array of Ints takes
+and 1 to 7 seconds with 100,000 of them. Registering takes 2 to 11 µs. An array of Ints takes
 about 90 bytes a cell, and a waiting ticket for a long range about 2 KB.
 
 ## What's proved
