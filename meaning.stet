@@ -13,6 +13,30 @@ pub spec fn Need.fits(self, size: Int) -> Bool {
   }
 }
 
+// Whether an error names what's wrong with a need. A list is refused for its first position that's
+// outside the array, and a count is only judged once its range fits.
+pub spec fn Need.is_refused_with(self, error: NeedError, size: Int) -> Bool {
+  match self {
+    :range(from, to) => error == :bad_range(from, to)
+    :positions(positions) => error is :out_of_bounds(outside)
+      and positions.first_where(position => not (0 <= position < size)) == outside
+    :any_of(count, from, to) => if 0 <= from <= to <= size {
+      error == :bad_count(count)
+    } else {
+      error == :bad_range(from, to)
+    }
+  }
+}
+
+// Whether an error names this position, and says what's there.
+pub spec fn WriteError.describes(self, position: Int, state: State?) -> Bool {
+  match self {
+    :out_of_bounds(named) => named == position and state is none
+    :already_filled(named) => named == position and state == :filled
+    :already_failed(named) => named == position and state == :failed
+  }
+}
+
 pub spec fn Need.is_met(self, states: [State]) -> Bool {
   @fits(states.size) and match self {
     :range(from, to) => every position in from..to { states[position] == :filled }

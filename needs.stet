@@ -30,6 +30,7 @@ type Goal { cover: List<Block>, width: Size, count: Size }
 fn Need.goal(self, size: Size) -> Goal fails NeedError {
   claim succeeds == @fits(size)
   claim if succeeds { result.stands_for(self, size) }
+  claim if fails error { @is_refused_with(error, size) }
 
   match self {
     :range(from, to) => whole_range(size, from, to)

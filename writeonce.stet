@@ -120,6 +120,7 @@ pub fn WriteOnceArray.blockers(self, limit: Size) -> List<Blocker> {
 pub fn WriteOnceArray.register(edit self, take need: Need) -> Registration fails NeedError {
   claim identical(@cells, old @cells)
   claim succeeds == (old need).fits(@size())
+  claim if fails error { (old need).is_refused_with(error, @size()) }
   claim if succeeds { (result is :ready) == (old need).is_met(@states()) }
   claim if succeeds {
     (result is :impossible) == (old need).is_impossible(@states())
@@ -154,6 +155,7 @@ pub fn WriteOnceArray.write<T: Owned + Equal>(
   // A missing cell takes any value, and a filled one only its own. Nothing else is accepted.
   claim succeeds
     == ((old self).state(position) == :missing or (old self).get(position) == old value)
+  claim if fails error { error.describes(position, @state(position)) }
   claim if (old self).state(position) == :missing {
     identical(@get(position), some(old value))
       and @states() == (old self).states().with_item_at(position, :filled)
@@ -186,6 +188,7 @@ pub fn WriteOnceArray.write<T: Owned + Equal>(
 // the order they were registered. Marking it again does nothing.
 pub fn WriteOnceArray.mark_failed(edit self, position: Int) -> List<Ticket> fails WriteError {
   claim succeeds == ((old self).state(position) is some(:missing | :failed))
+  claim if fails error { error.describes(position, @state(position)) }
   claim if (old self).state(position) == :missing {
     @states() == (old self).states().with_item_at(position, :failed)
   } else {

@@ -2,7 +2,7 @@
 // written from the spec, and calls none of the package's code.
 
 import random
-import writeonce { Blocker, Need, State, Ticket, WriteError, WriteOnceArray }
+import writeonce { Blocker, Need, NeedError, State, Ticket, WriteError, WriteOnceArray }
 
 data Reader { ticket: Ticket, need: Need }
 
@@ -15,6 +15,17 @@ fn Model.new(size: Size) -> Model {
 
 fn Model.count(self, from: Int, to: Int, state: State) -> Int {
   @states[from..to].count(each => each == state)
+}
+
+fn Model.mistake_in(self, need: Need) -> NeedError? {
+  match need {
+    :range(from, to) | :any_of(_, from, to) if from < 0 or to < from or to > @states.size =>
+      :bad_range(from, to)
+    :any_of(count, from, to) if count < 0 or count > to - from => :bad_count(count)
+    :positions(positions) =>
+      :out_of_bounds(try positions.first_where(position => @states.get(position) is none))
+    else => none
+  }
 }
 
 fn Model.is_met(self, need: Need) -> Bool {
@@ -84,7 +95,9 @@ fn check_steps(size: Size, steps: [Step]) {
         expected = answer_of(() => model.set(position, none))
         expect answer_of(() => array.mark_failed(position)) == expected
       }
-      :register(need) => {
+      :register(need) => if model.mistake_in(need) is some(mistake) {
+        expect array.register(need) fails error and error == mistake
+      } else {
         registration = array.register(need)
         expect (registration is :ready) == model.is_met(need)
         expect (registration is :impossible) == model.is_impossible(need)
@@ -128,11 +141,30 @@ fn random_need(size: Size, edit rng: random.Rng) -> Need {
   }
 }
 
+// Mostly in or beside the array, and sometimes as far from it as an Int can be.
+fn careless_number(size: Size, edit rng: random.Rng) -> Int {
+  match rng.below(12) {
+    0 => Int.min_value()
+    1 => Int.max_value()
+    else => rng.below(size + 5) - 2
+  }
+}
+
+fn careless_need(size: Size, edit rng: random.Rng) -> Need {
+  numbers = List.filled_by(3, _ => careless_number(size, edit rng))
+  match rng.below(3) {
+    0 => :range(numbers[0], numbers[1])
+    1 => :positions(numbers)
+    else => :any_of(numbers[0], numbers[1], numbers[2])
+  }
+}
+
 fn random_step(size: Size, failure_rate: F64, edit rng: random.Rng) -> Step {
   position = rng.below(size + 2) - 1
-  match rng.below(12) {
+  match rng.below(13) {
     0 => :cancel(rng.below(1000))
     1..=4 => :register(random_need(size, edit rng))
+    5 => :register(careless_need(size, edit rng))
     _ if rng.chance(failure_rate) => :mark_failed(position)
     else => :write(position, rng.below(2))
   }
@@ -143,6 +175,23 @@ test "a long run of random calls agrees with the model" (seed: u32) {
   size = 1 + rng.below(70)
   failure_rate = [0.0, 0.03, 0.3, 0.9][rng.below(4)]
   check_steps(size, List.filled_by(6 * size, _ => random_step(size, failure_rate, edit rng)))
+}
+
+test "any calls at all agree with the model" (steps: List<Step>) {
+  check_steps(each(0, 1, 3), steps)
+}
+
+test "every need in or beside a small array is judged as the model judges it" {
+  numbers = [Int.min_value(), -1, 0, 1, 2, 3, 4, Int.max_value()]
+  var steps = List<Step>()
+  for a in numbers {
+    for b in numbers {
+      steps.extend([:register(:range(a, b)), :register(:positions([0, a, b]))])
+      for count in numbers { steps.push(:register(:any_of(count, a, b))) }
+    }
+  }
+
+  check_steps(each(0..=3), steps)
 }
 
 fn every_need(size: Size) -> List<Need> {
