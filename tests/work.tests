@@ -1,0 +1,119 @@
+// Checks how a call's work grows. The test runner counts every step, so a loop that only looks at
+// the waiters or the cells is counted too. Each limit is a ratio, since a step has no fixed size.
+
+import random
+import runtime
+import writeonce { Need, Ticket, WriteOnceArray }
+
+fn steps_so_far() -> Int {
+  runtime.read(:test_steps) else panic("a test counts its steps")
+}
+
+fn steps_of<E>(work: fn() fails E) -> Int fails E {
+  start = steps_so_far()
+  work()
+  steps_so_far() - start
+}
+
+type Kind = range | list | any_of
+
+// Most of the cells in from..to, or for a list, a few of them.
+fn random_need(kind: Kind, from: Int, to: Int, edit rng: random.Rng) -> Need {
+  margin = (to - from) / 4
+  low = from + rng.below(margin)
+  high = to - rng.below(margin)
+  match kind {
+    :range => :range(low, high)
+    :list => :positions(List.filled_by(4, _ => from + rng.below(to - from)))
+    :any_of => :any_of((high - low) / 2, low, high)
+  }
+}
+
+// An array whose readers need cells from this position on.
+fn crowded(size: Size, readers: Size, kind: Kind, from: Int = 0) -> WriteOnceArray<Int> {
+  var array = WriteOnceArray<Int>.new(size), rng = random.new(1)
+  for _ in 0..readers { _ = array.register(random_need(kind, from, size, edit rng)) }
+  array
+}
+
+type Change = write | failure
+
+// Returns the number of tickets that were settled.
+fn change(edit array: WriteOnceArray<Int>, position: Int, how: Change) -> Int {
+  match how {
+    :write => array.write(position, 7).size
+    :failure => array.mark_failed(position).size
+  }
+}
+
+// The steps of the costliest call, as a reader comes and goes and another is settled at each of the
+// first 32 cells.
+fn costliest_call(take array: WriteOnceArray<Int>, how: Change) -> Int {
+  var costs = List<Int>(), tickets = List<Ticket>()
+  for position in 0..32 {
+    for need in [Need.range(position, position + 1), :positions([position])] {
+      costs.push(steps_of(() => if array.register(need) is :waiting(ticket) {
+        tickets.push(ticket)
+      }))
+    }
+
+    costs.push(steps_of(() => {
+      expect tickets.pop() is some(ticket) and array.cancel(ticket)
+    }))
+
+    costs.push(steps_of(() => { expect change(edit array, position, how) == 1 }))
+  }
+
+  costs.max() else panic("some calls were made")
+}
+
+test "300 times the readers of other cells don't slow a call" {
+  kind = each(Kind.all)
+  how = each(Change.all)
+  few = costliest_call(crowded(1000, 10, kind, from: 32), how)
+  many = costliest_call(crowded(1000, 3000, kind, from: 32), how)
+  expect 0 < many <= 2 * few
+}
+
+fn steps_to_change_all(take array: WriteOnceArray<Int>, order: [Int], how: Change) -> Int {
+  steps = steps_of(() => for position in order { _ = change(edit array, position, how) })
+  expect array.waiting_count() == 0
+  steps
+}
+
+// The steps that one more reader adds, over the changes to every cell.
+fn steps_per_reader(size: Size, kind: Kind, how: Change, is_shuffled: Bool) -> Int {
+  var order = List<Int>.filled_by(size, position => position), rng = random.new(2)
+  if is_shuffled { rng.shuffle(edit order) }
+  few = steps_to_change_all(crowded(size, 100, kind), order, how)
+  many = steps_to_change_all(crowded(size, 600, kind), order, how)
+  (many - few) / 500
+}
+
+// Looking at a reader on each change to its cells would make that 64 times. log² n grows by 3.5.
+test "a reader of 64 times as many cells costs at most 6 times as much" {
+  kind = each(Kind.all)
+  how = each(Change.all)
+  is_shuffled = each(false, true)
+  small = steps_per_reader(125, kind, how, is_shuffled)
+  expect small > 0 and steps_per_reader(8000, kind, how, is_shuffled) <= 6 * small
+}
+
+// The steps of the costliest report, as a scheduler fills the worst blocker again and again.
+fn costliest_report(take array: WriteOnceArray<Int>) -> Int {
+  var most = 0
+  for _ in 0..20 {
+    most = max(most, steps_of(() => _ = array.blockers(5)))
+    if array.blockers(1).first() is some(worst) { _ = array.write(worst.position, 7) }
+  }
+
+  most
+}
+
+// With one reader of a range, all of its cells tie. With one of a list, the report isn't full.
+test "250 times the cells and 150 times the readers make a report at most 4 times as costly" {
+  kind = each(Kind.all)
+  readers = each(0, 1, 3000)
+  small = costliest_report(crowded(200, min(readers, 20), kind))
+  expect 0 < costliest_report(crowded(50_000, readers, kind)) <= 4 * small
+}
