@@ -7,6 +7,7 @@ type Waiter { need: Need, goal: Goal }
 type Readers {
   // By ticket number. Each has a watch in both countdowns, and the first to end settles it.
   waiting: Map<Int, Waiter> = Map(),
+  room: Room = Room.new(),
   tickets_issued: Int = 0,
   fills: Countdown,
   failures: Countdown,
@@ -42,11 +43,13 @@ fn Readers.add(
   @failures.watch(number, Target { cover: goal.cover, spare: goal.count - 1 })
   @demand.add_reader(goal.cover)
   @waiting[number] = Waiter { need, goal }
+  @room.fit_map(edit @waiting)
   Ticket { number }
 }
 
 fn Readers.remove(edit self, number: Int) -> ignorable Bool {
   waiter = @waiting.swap_remove(number) else return false
+  @room.fit_map(edit @waiting)
   @demand.remove_reader(waiter.goal.cover)
   @fills.forget(number)
   @failures.forget(number)

@@ -7,6 +7,7 @@ import ./index/blocks { Block, is_cover, times_held }
 import ./index/countdown { Countdown, Target }
 import ./index/counters { unmarked_count }
 import ./index/demand { Demand }
+import ./index/room { Room }
 
 part meaning, needs, readers, proofs/needs, proofs/readers
 

@@ -10,6 +10,7 @@ import ./counters {
   Counters, Level, level_zero_counts, rings, rings_are_rounded_down, rings_at_most_once,
   unmarked_count,
 }
+import ./room { Room }
 
 // A target is reached when no more than `spare` of its cover's positions are unmarked.
 pub data Target { cover: List<Block>, spare: Size }
@@ -21,7 +22,7 @@ type Watch {
   rings_left: Int = 0,
 }
 
-pub type Countdown { counters: Counters, watches: Map<Int, Watch> }
+pub type Countdown { counters: Counters, watches: Map<Int, Watch>, room: Room = Room.new() }
   claim every _, watch in @watches { is_cover(@counters.marks.size, watch.target.cover) }
   claim every id, watch in @watches { watch.is_armed(id, @counters, 0) }
 
@@ -50,6 +51,7 @@ pub fn Countdown.watch(edit self, id: Int, take target: Target) {
   var watch = Watch { target }
   if not watch.arm(id, edit @counters) { panic("a watch starts short of its target") }
   @watches[id] = watch
+  @room.fit_map(edit @watches)
 }
 
 // Ends a watch, if there's one with this id.
@@ -59,6 +61,7 @@ pub fn Countdown.forget(edit self, id: Int) {
   claim every other: Int { other == id or @target(other) == (old self).target(other) }
 
   watch = @watches.swap_remove(id) else return
+  @room.fit_map(edit @watches)
   @counters.stop_listening(id, watch.target.cover, watch.level)
 }
 
@@ -88,6 +91,7 @@ pub fn Countdown.mark(edit self, position: Size) -> List<Int> {
     rings_are_rounded_down(@counters.unmarked, watch.target.cover, watch.level)
   }
 
+  @room.fit_map(edit @watches)
   reached.sort()
   reached
 }

@@ -4,6 +4,7 @@
 // Whoever has far to go can listen at a high level, and costs nothing in between.
 
 import ./blocks { Block, holds, is_cover, times_held }
+import ./room { Room }
 
 part proofs/counters
 
@@ -11,12 +12,15 @@ pub type Level = Int where 0 <= it < 64
 
 data Alarm { block: Block, level: Level }
 
-type Listeners = Map<Alarm, Set<Int>>
+type Audience { ids: Set<Int> = Set(), room: Room = Room.new() }
+
+type Listeners = Map<Alarm, Audience>
 
 pub type Counters {
   pub readonly unmarked: List<Size>,
   // Has only the alarms that someone listens to and that will ring again.
   listeners: Listeners,
+  room: Room = Room.new(),
   // Whether each position has been marked.
   pub readonly marks: ProofOnly<List<Bool>>,
 }
@@ -69,6 +73,8 @@ pub fn Counters.listen(edit self, id: Int, cover: [Block], level: Level) {
   for block in cover {
     if @unmarked[block] >> level > 0 { add_listener(edit @listeners, id, Alarm { block, level }) }
   }
+
+  @room.fit_map(edit @listeners)
 }
 
 fn add_listener(edit listeners: Listeners, id: Int, alarm: Alarm) {
@@ -77,7 +83,9 @@ fn add_listener(edit listeners: Listeners, id: Int, alarm: Alarm) {
       == (hears(old listeners, other, each) or (other == id and each == alarm))
   }
 
-  listeners.get_or_insert(alarm, Set()).add(id)
+  edit audience = listeners.get_or_insert(alarm, Audience {})
+  audience.ids.add(id)
+  audience.room.fit_set(edit audience.ids)
 }
 
 pub fn Counters.stop_listening(edit self, id: Int, cover: [Block], level: Level) {
@@ -86,12 +94,24 @@ pub fn Counters.stop_listening(edit self, id: Int, cover: [Block], level: Level)
   }
 
   for block in cover {
-    if @unmarked[block] >> level == 0 { continue }
-    alarm = Alarm { block, level }
-    edit ids = @listeners.get(alarm) else panic("an alarm that will ring again keeps its listeners")
-    ids.swap_remove(id)
-    if ids.is_empty() { @listeners.swap_remove(alarm) }
+    if @unmarked[block] >> level > 0 {
+      remove_listener(edit @listeners, id, Alarm { block, level })
+    }
   }
+
+  @room.fit_map(edit @listeners)
+}
+
+fn remove_listener(edit listeners: Listeners, id: Int, alarm: Alarm) {
+  claim every other: Int, each: Alarm {
+    hears(listeners, other, each)
+      == (hears(old listeners, other, each) and not (other == id and each == alarm))
+  }
+
+  edit audience = listeners.get(alarm) else panic("an alarm that will ring again has its listeners")
+  audience.ids.swap_remove(id)
+  audience.room.fit_set(edit audience.ids)
+  if audience.ids.is_empty() { listeners.swap_remove(alarm) }
 }
 
 // Marks a position that wasn't marked, and returns the listeners of each alarm that rings.
@@ -129,6 +149,8 @@ pub fn Counters.mark(edit self, position: Size) -> List<Int> {
     block /= 2
   }
 
+  @room.fit_map(edit @listeners)
+
   prove every each in blocks.root..@unmarked.size {
     @unmarked[each] == unmarked_below(@marks.with_item_at(position, true), each)
   } by {
@@ -165,8 +187,8 @@ fn ring(edit listeners: Listeners, block: Block, count: Size, edit rung: List<In
     }
 
     alarm = Alarm { block, level }
-    if listeners.get(alarm) is some(ids) {
-      add_all(edit rung, ids)
+    if listeners.get(alarm) is some(audience) {
+      add_all(edit rung, audience.ids)
       if count >> level == 0 { listeners.swap_remove(alarm) }
     }
 
@@ -194,7 +216,7 @@ pub spec fn rings(counts: [Size], cover: [Block], level: Level) -> Int {
 }
 
 spec fn hears(listeners: Listeners, id: Int, alarm: Alarm) -> Bool {
-  listeners.get(alarm) is some(ids) and ids.has(id)
+  listeners.get(alarm) is some(audience) and audience.ids.has(id)
 }
 
 // A listener was told if the alarm rang, and still listens if it will ring again.

@@ -75,6 +75,24 @@ test "300 times the readers of other cells don't slow a call" {
   expect 0 < many <= 2 * few
 }
 
+// An array gives back memory as its tickets end, which mustn't mean rebuilding its tables each
+// time.
+test "a reader who comes and goes costs no more at any number of other readers" {
+  var array = WriteOnceArray<Int>.new(1), costs = List<Int>()
+  for _ in 0..600 {
+    costs.push(
+      steps_of(
+        () => for _ in 0..10 {
+          expect array.register(:range(0, 1)) is :waiting(ticket) and array.cancel(ticket)
+        }
+      )
+    )
+    _ = array.register(:range(0, 1))
+  }
+
+  expect costs.all(cost => cost <= 10 * costs[0])
+}
+
 fn steps_to_change_all(take array: WriteOnceArray<Int>, order: [Int], how: Change) -> Int {
   steps = steps_of(() => for position in order { _ = change(edit array, position, how) })
   expect array.waiting_count() == 0
