@@ -3,6 +3,8 @@
 
 pub module
 
+must terminate
+
 import ./index/blocks { Block, is_cover, times_held }
 import ./index/countdown { Countdown, Target }
 import ./index/counters { unmarked_count }

@@ -88,6 +88,7 @@ pub fn Demand.ranking(self, limit: Size) -> List<Blocker> {
   while ranking.size < limit {
     // The ranking is right so far, and each wanted position that it lacks is in one candidate.
     invariant @is_top(ranking) and @accounts_for_all(ranking, candidates.items())
+    decreases @blocks_left(candidates.items())
 
     spec frontier = candidates.items()
     candidate = @pop_worst(edit candidates) else break
@@ -107,6 +108,8 @@ fn Demand.pop_worst(self, edit candidates: Heap<Candidate>) -> Candidate? {
   claim @is_frontier(candidates.items())
   claim if result is some(first) {
     @is_popped(first, (old candidates).items(), candidates.items())
+      and @blocks_left(candidates.items())
+        == @blocks_left((old candidates).items()) - @blocks_in(first.block)
   } else {
     (old candidates).items().size == 0
   }
@@ -118,6 +121,8 @@ fn Demand.open(self, parent: Candidate, edit candidates: Heap<Candidate>) {
   proved require @is_frontier(candidates.items()) and @is_sound(parent) and parent.block < @size()
   claim @is_frontier(candidates.items())
   claim @has_gained(parent.block, (old candidates).items(), candidates.items())
+  claim @blocks_left(candidates.items())
+    < @blocks_left((old candidates).items()) + @blocks_in(parent.block)
 
   prove every position in 0..@size() {
     Int(holds(parent.block, @size() + position))
@@ -137,6 +142,8 @@ fn Demand.offer(self, block: Block, readers_above: Size, edit candidates: Heap<C
   proved require @is_frontier(candidates.items())
   claim @is_frontier(candidates.items())
   claim @has_gained(block, (old candidates).items(), candidates.items())
+  claim @blocks_left(candidates.items())
+    <= @blocks_left((old candidates).items()) + @blocks_in(block)
 
   prove every position in 0..@size() { @is_bounded(block, position) } by {
     worst_is_a_bound(self, block, position)

@@ -80,6 +80,23 @@ spec fn Demand.is_frontier(self, candidates: [Candidate]) -> Bool {
   is_heap(candidates, comes_first) and every candidate in candidates { @is_sound(candidate) }
 }
 
+// The number of blocks from this one down.
+spec fn Demand.blocks_in(self, block: Int) -> Int {
+  decreases max(@size() - block, 0)
+  claim result >= 1
+
+  if blocks.root <= block < @size() {
+    1 + @blocks_in(2 * block) + @blocks_in(2 * block + 1)
+  } else {
+    1
+  }
+}
+
+// The ranking takes each block from the heap at most once, so this falls on every pass.
+spec fn Demand.blocks_left(self, candidates: [Candidate]) -> Int {
+  candidates.sum(candidate => @blocks_in(candidate.block))
+}
+
 spec fn Demand.holders(self, candidates: [Candidate], position: Int) -> Int {
   candidates.count(candidate => holds(candidate.block, @size() + position))
 }
