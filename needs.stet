@@ -28,6 +28,7 @@ NeedError is Shown {
 type Goal { cover: List<Block>, width: Size, count: Size }
 
 fn Need.goal(self, size: Size) -> Goal fails NeedError {
+  proved require size <= Size.max_items()
   claim succeeds == @fits(size)
   claim if succeeds { result.stands_for(self, size) }
   claim if fails error { @is_refused_with(error, size) }
@@ -51,6 +52,8 @@ fn Need.goal(self, size: Size) -> Goal fails NeedError {
 }
 
 fn whole_range(size: Size, from: Int, to: Int) -> Goal fails NeedError {
+  proved require size <= Size.max_items()
+
   if not (0 <= from <= to <= size) { fail :bad_range(from, to) }
   proof range_width(size, from, to)
   Goal { cover: blocks.of_range(size, from, to), width: to - from, count: to - from }

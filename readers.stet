@@ -18,6 +18,12 @@ type Readers {
       == @waiting.values().sum(waiter => times_held(waiter.goal.cover, @demand.size() + position))
   }
 
+  claim every block: Block {
+    @demand.readers_at(block) == @waiting.values().sum(waiter => waiter.goal.cover.count_of(block))
+  }
+
+  claim every _, waiter in @waiting { is_cover(@demand.size(), waiter.goal.cover) }
+
 fn Readers.new(size: Size) -> Readers {
   Readers { fills: Countdown.new(size), failures: Countdown.new(size), demand: Demand.new(size) }
 }
@@ -30,6 +36,7 @@ fn Readers.add(
   states: ProofOnly<List<State>>,
 ) -> Ticket {
   proved require @are_indexed(states) and goal.stands_for(need, states.size)
+  proved require @demand.size() == states.size
   claim @are_indexed(states) and has_same_gaps(@demand, old @demand)
   claim result.number == old @tickets_issued and @tickets_issued == result.number + 1
   claim @waiting.get(result.number) is some(waiter) and waiter.need == old need
@@ -67,7 +74,7 @@ fn Readers.settle(
   spec after = before.with_item_at(position, state)
 
   proved require position < before.size and before[position] == :missing and state != :missing
-  proved require @are_indexed(before) and @are_undecided(before)
+  proved require @are_indexed(before) and @are_undecided(before) and @demand.size() == before.size
   claim @are_indexed(after) and @are_undecided(after)
   claim if has_gaps_of(old @demand, before) { has_gaps_of(@demand, after) }
   claim is_in_order(result) and @tickets_issued == old @tickets_issued

@@ -11,7 +11,11 @@ pub type Block = Size
 pub const root = 1
 
 // The block that holds just this position.
-pub fn leaf(size: Size, position: Size) -> Block { size + position }
+pub fn leaf(size: Size, position: Size) -> Block {
+  proved require position <= size <= Size.max_items()
+
+  size + position
+}
 
 // Whether `inner` is this block or one below it.
 pub spec fn holds(block: Int, inner: Int) -> Bool {
@@ -33,6 +37,7 @@ pub spec fn is_cover(size: Int, cover: [Block]) -> Bool {
 // Returns at most two blocks of each width, which together hold each position in from..to once.
 pub fn of_range(size: Size, from: Size, to: Size) -> List<Block> {
   require from <= to <= size
+  proved require size <= Size.max_items()
   claim is_cover(size, result)
   claim every position in 0..size {
     times_held(result, size + position) == Int(from <= position < to)
@@ -77,6 +82,7 @@ pub fn of_range(size: Size, from: Size, to: Size) -> List<Block> {
 // Returns blocks that together hold each of these positions once, however often it's listed.
 pub fn of_positions(size: Size, positions: [Int]) -> List<Block> {
   require every position in positions { 0 <= position < size }
+  proved require size <= Size.max_items()
   claim is_cover(size, result)
   claim every position in 0..size {
     times_held(result, size + position) == Int(positions.has(position))
@@ -115,6 +121,23 @@ pub proof fn one_child_holds(block: Int, inner: Int) {
     == Int(block == inner) + Int(holds(2 * block, inner)) + Int(holds(2 * block + 1, inner))
 
   if inner >= root { one_child_holds(block, inner / 2) }
+}
+
+// One of the positions that a block holds.
+pub spec fn position_in(size: Int, block: Int) -> Int {
+  decreases max(size - block, 0)
+  claim if root <= block < 2 * size { 0 <= result < size and holds(block, size + result) }
+
+  if not (root <= block < size) { return block - size }
+  proof one_child_holds(block, size + position_in(size, 2 * block))
+  position_in(size, 2 * block)
+}
+
+pub proof fn cover_has_no_repeats(size: Int, cover: [Block], block: Block) {
+  require is_cover(size, cover)
+  claim cover.count_of(block) <= 1
+
+  prove cover.count_of(block) <= times_held(cover, size + position_in(size, block))
 }
 
 // How many of the blocks in low..high hold `inner`.

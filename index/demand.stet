@@ -3,12 +3,17 @@
 // A reader is counted only in the blocks of its cover, so a position's readers are the sum of the
 // counts on the way from its leaf to the root.
 
-import ./blocks { Block, holds, times_held }
+must not panic
+
+import ./blocks { Block, holds, is_cover, times_held }
 
 part proofs/demand
 
 // A missing position, and the number of waiting tickets whose needs include it.
 pub data Blocker { position: Size, readers: Size }
+
+// The most readers that a position can have, since they're counted in a Size.
+pub const max_load = 1 << 56
 
 fn is_worse(a: Blocker, b: Blocker) -> Bool {
   a.readers > b.readers or (a.readers == b.readers and a.position < b.position)
@@ -22,10 +27,12 @@ pub type Demand {
 }
   claim @readers.size == @worst.size and @worst.size % 2 == 0
   claim is_current_except(@readers, @worst, 0)
+  claim loads_fit(@readers)
 
 pub fn Demand.new(size: Size) -> Demand {
   claim result.size() == size
   claim every position in 0..size { result.is_missing(position) and result.load(position) == 0 }
+  claim every block: Block { result.readers_at(block) == 0 }
 
   var worst = List<Blocker?>.filled(2 * size, none)
   for position in 0..size {
@@ -44,21 +51,40 @@ pub fn Demand.new(size: Size) -> Demand {
 }
 
 pub fn Demand.add_reader(edit self, cover: [Block]) {
+  proved require is_cover(@size(), cover)
+  proved require every position in 0..@size() { @load(position) < max_load }
   claim @has_changed_by(old self, cover, 1)
 
-  @change_readers(cover, 1)
+  for at, block in cover {
+    invariant @has_changed_by(old self, cover[..at], 1)
+
+    prove every position in 0..@size() {
+      times_held(cover[..at + 1], @size() + position) <= times_held(cover, @size() + position)
+    }
+
+    @change_block(block, 1)
+  }
 }
 
 // The cover has to be one that was added.
 pub fn Demand.remove_reader(edit self, cover: [Block]) {
+  proved require is_cover(@size(), cover)
+  proved require every block in cover { @readers_at(block) >= cover.count_of(block) }
   claim @has_changed_by(old self, cover, -1)
 
-  @change_readers(cover, -1)
+  for at, block in cover {
+    invariant @has_changed_by(old self, cover[..at], -1)
+
+    prove cover[..at + 1].count_of(block) <= cover.count_of(block)
+    @change_block(block, -1)
+  }
 }
 
 // Takes a position that's no longer missing out of the ranking.
 pub fn Demand.remove_position(edit self, position: Size) {
+  proved require position < @size()
   claim @size() == (old self).size()
+  claim every block: Block { @readers_at(block) == (old self).readers_at(block) }
   claim every each in 0..@size() {
     @load(each) == (old self).load(each)
       and @is_missing(each) == ((old self).is_missing(each) and each != position)
@@ -149,6 +175,7 @@ fn Demand.offer(self, block: Block, readers_above: Size, edit candidates: Heap<C
     worst_is_a_bound(self, block, position)
   }
 
+  proof worst_is_real(@readers, @worst, 0, block)
   if with_more_readers(@worst[block], readers_above) is some(worst) and worst.readers > 0 {
     candidates.push(Candidate { block, readers_above, worst }, comes_first)
   }
@@ -158,14 +185,17 @@ fn comes_first(a: Candidate, b: Candidate) -> Bool { is_worse(a.worst, b.worst) 
 
 pub fn Demand.size(self) -> Size { @worst.size / 2 }
 
-fn Demand.change_readers(edit self, cover: [Block], change: Int) {
-  claim @has_changed_by(old self, cover, change)
-
-  for block in cover { @change_block(block, change) }
-}
-
 fn Demand.change_block(edit self, block: Block, change: Int) {
+  proved require blocks.root <= block < @worst.size and @readers_at(block) + change >= 0
+  proved require every position in 0..@size() {
+    if holds(block, @size() + position) { @load(position) + change <= max_load }
+  }
+
   claim @size() == (old self).size()
+  claim every each: Block {
+    @readers_at(each) == (old self).readers_at(each) + if each == block { change } else { 0 }
+  }
+
   claim every position in 0..@size() { @is_missing(position) == (old self).is_missing(position) }
   claim every position in 0..@size() {
     @load(position)
@@ -174,14 +204,21 @@ fn Demand.change_block(edit self, block: Block, change: Int) {
     total_changes(old @readers, @readers, block, @size() + position)
   }
 
+  spec size = @size()
+  proof total_includes(@readers, block, size + blocks.position_in(size, block))
+  proof worst_is_real(@readers, @worst, 0, block)
   @readers[block] += change
   @worst[block] = with_more_readers(@worst[block], change)
+  prove every position in 0..size { total(@readers, size + position) <= max_load } by {
+    total_changes(old @readers, @readers, block, size + position)
+  }
+
   update_above(@readers, edit @worst, block)
 }
 
 fn update_above(readers: [Size], edit worst: List<Blocker?>, changed: Block) {
   proved require readers.size == worst.size and worst.size % 2 == 0 and changed < worst.size
-  proved require is_current_except(readers, worst, changed / 2)
+  proved require is_current_except(readers, worst, changed / 2) and loads_fit(readers)
   claim worst.size == old worst.size and is_current_except(readers, worst, 0)
   claim every leaf in worst.size / 2..worst.size { worst[leaf] == (old worst)[leaf] }
 
@@ -190,6 +227,8 @@ fn update_above(readers: [Size], edit worst: List<Blocker?>, changed: Block) {
     // Only this block can be out of date, so the walk can stop as soon as it isn't.
     invariant is_current_except(readers, worst, block)
 
+    proof worst_is_real(readers, worst, block, 2 * block)
+    proof worst_is_real(readers, worst, block, 2 * block + 1)
     current = with_more_readers(worse_of(worst[2 * block], worst[2 * block + 1]), readers[block])
     if current == worst[block] { return }
     worst[block] = current
@@ -204,6 +243,8 @@ fn worse_of(a: Blocker?, b: Blocker?) -> Blocker? {
 }
 
 fn with_more_readers(blocker: Blocker?, more: Int) -> Blocker? {
+  proved require if blocker is some(found) { 0 <= found.readers + more <= max_load }
+
   blocker.map(found => Blocker { ..found, readers: found.readers + more })
 }
 
@@ -214,15 +255,23 @@ pub spec fn Demand.is_missing(self, position: Int) -> Bool {
 // The number of readers whose covers hold a position.
 pub spec fn Demand.load(self, position: Int) -> Int { total(@readers, @size() + position) }
 
+// The number of covers that this very block is in.
+pub spec fn Demand.readers_at(self, block: Block) -> Int { @readers.get(block) else 0 }
+
 pub spec fn Demand.is_wanted(self, position: Int) -> Bool {
   @is_missing(position) and @load(position) > 0
 }
 
 pub spec fn Demand.has_changed_by(self, before: Demand, cover: [Block], change: Int) -> Bool {
-  @size() == before.size() and every position in 0..@size() {
-    @is_missing(position) == before.is_missing(position)
-      and @load(position) == before.load(position) + change * times_held(cover, @size() + position)
-  }
+  @size() == before.size()
+    and (every block: Block {
+      @readers_at(block) == before.readers_at(block) + change * cover.count_of(block)
+    })
+    and every position in 0..@size() {
+      @is_missing(position) == before.is_missing(position)
+        and @load(position)
+          == before.load(position) + change * times_held(cover, @size() + position)
+    }
 }
 
 pub spec fn lists(ranking: [Blocker], position: Int) -> Bool {

@@ -4,6 +4,7 @@ part of demand
 
 // The readers of a block and of all those above it.
 spec fn total(readers: [Size], block: Int) -> Int {
+  claim result >= 0
   claim if readers.all(count => count == 0) { result == 0 }
 
   if block < blocks.root { 0 } else { (readers.get(block) else 0) + total(readers, block / 2) }
@@ -17,6 +18,17 @@ proof fn total_changes(before: [Size], after: [Size], changed: Int, block: Int) 
       + if holds(changed, block) { after[changed] - before[changed] } else { 0 }
 
   if block >= blocks.root { total_changes(before, after, changed, block / 2) }
+}
+
+proof fn total_includes(readers: [Size], block: Int, inner: Int) {
+  require holds(block, inner)
+  claim total(readers, inner) >= total(readers, block)
+
+  if inner != block { total_includes(readers, block, inner / 2) }
+}
+
+spec fn loads_fit(readers: [Size]) -> Bool {
+  every position in 0..readers.size / 2 { total(readers, readers.size / 2 + position) <= max_load }
 }
 
 // Whether a block's worst position agrees with its readers, and with its children if it has any.
@@ -39,6 +51,28 @@ spec fn is_current(readers: [Size], worst: [Blocker?], block: Int) -> Bool {
 
 spec fn is_current_except(readers: [Size], worst: [Blocker?], stale: Int) -> Bool {
   every block in blocks.root..worst.size { block == stale or is_current(readers, worst, block) }
+}
+
+// Below a stale block, a block's worst is one of its own positions, with that position's readers.
+proof fn worst_is_real(readers: [Size], worst: [Blocker?], stale: Int, block: Int) {
+  spec size = worst.size / 2
+
+  require readers.size == worst.size, worst.size % 2 == 0, is_current_except(readers, worst, stale)
+  require 0 <= stale < block < worst.size
+  decreases worst.size - block
+
+  claim if worst[block] is some(own) {
+    own.position < size
+      and holds(block, size + own.position)
+      and own.readers >= readers[block]
+      and own.readers + total(readers, block / 2) == total(readers, size + own.position)
+  }
+
+  if block < size {
+    worst_is_real(readers, worst, stale, 2 * block)
+    worst_is_real(readers, worst, stale, 2 * block + 1)
+    if worst[block] is some(own) { blocks.one_child_holds(block, size + own.position) }
+  }
 }
 
 // If a block holds a missing position, that's no worse than the block's worst.
