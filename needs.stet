@@ -26,6 +26,7 @@ NeedError is Shown {
 
 // Every kind of need comes down to this: `count` of the `width` cells in `cover` have to be filled.
 type Goal { cover: List<Block>, width: Size, count: Size }
+  claim @count <= @width
 
 fn Need.goal(self, size: Size) -> Goal fails NeedError {
   proved require size <= Size.max_items()

@@ -28,7 +28,6 @@ fn Readers.new(size: Size) -> Readers {
   Readers { fills: Countdown.new(size), failures: Countdown.new(size), demand: Demand.new(size) }
 }
 
-// The need has to be neither met nor impossible.
 fn Readers.add(
   edit self,
   take need: Need,
@@ -37,6 +36,8 @@ fn Readers.add(
 ) -> Ticket {
   proved require @are_indexed(states) and goal.stands_for(need, states.size)
   proved require @demand.size() == states.size
+
+  proved require not need.is_met(states) and not need.is_impossible(states)
   claim @are_indexed(states) and has_same_gaps(@demand, old @demand)
   claim result.number == old @tickets_issued and @tickets_issued == result.number + 1
   claim @waiting.get(result.number) is some(waiter) and waiter.need == old need
@@ -44,14 +45,22 @@ fn Readers.add(
     other == result.number or @waiting.get(other) == (old @waiting).get(other)
   }
 
-  number = @tickets_issued
-  @tickets_issued += 1
+  proof undecided_goal(self, goal, need, states)
+  number = next_number(edit @tickets_issued)
   @fills.watch(number, Target { cover: goal.cover, spare: goal.width - goal.count })
   @failures.watch(number, Target { cover: goal.cover, spare: goal.count - 1 })
   @demand.add_reader(goal.cover)
   @waiting[number] = Waiter { need, goal }
   @room.fit_map(edit @waiting)
   Ticket { number }
+}
+
+// This would overflow after 2^63 tickets, which is centuries of registering. Nothing has been
+// changed by then, and it's the only panic that the package has.
+fn next_number(edit issued: Int) -> Int {
+  number = issued
+  issued += 1
+  number
 }
 
 fn Readers.remove(edit self, number: Int) -> ignorable Bool {

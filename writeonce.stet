@@ -3,6 +3,7 @@
 
 pub module
 
+must only panic explicitly
 must terminate
 
 import ./index/blocks { Block, is_cover, times_held }
@@ -66,6 +67,7 @@ pub type WriteOnceArray<T: Owned> { cells: List<Cell<T>>, readers: Readers }
 
 // Makes an array of missing cells, at positions 0 to size - 1.
 pub fn WriteOnceArray.new(size: Size) -> WriteOnceArray<T> {
+  claim never panics
   claim result.size() == size and every state in result.states() { state == :missing }
   claim result.waiting_count() == 0
 
@@ -95,6 +97,8 @@ pub fn WriteOnceArray.waiting_for(self, ticket: Ticket) -> read Need? {
 // The missing positions that are holding up the most readers, worst first, up to the limit. Ties go
 // to the lower position, and a position that nobody is waiting on is left out.
 pub fn WriteOnceArray.blockers(self, limit: Size) -> List<Blocker> {
+  claim never panics
+
   // Each is missing, and has its true count.
   claim every blocker in result {
     @state(blocker.position) == :missing
@@ -121,6 +125,7 @@ pub fn WriteOnceArray.blockers(self, limit: Size) -> List<Blocker> {
 
 // Issues a ticket for a need, unless the cells have already decided it.
 pub fn WriteOnceArray.register(edit self, take need: Need) -> Registration fails NeedError {
+  claim never panics except [next_number]
   claim identical(@cells, old @cells)
   claim succeeds == (old need).fits(@size())
   claim if fails error { (old need).is_refused_with(error, @size()) }
@@ -155,6 +160,8 @@ pub fn WriteOnceArray.write<T: Owned + Equal>(
   position: Int,
   take value: T,
 ) -> List<Ticket> fails WriteError {
+  claim never panics
+
   // A missing cell takes any value, and a filled one only its own. Nothing else is accepted.
   claim succeeds
     == ((old self).state(position) == :missing or (old self).get(position) == old value)
@@ -190,6 +197,7 @@ pub fn WriteOnceArray.write<T: Owned + Equal>(
 // Records that a cell will never be filled, and returns the tickets that this makes impossible, in
 // the order they were registered. Marking it again does nothing.
 pub fn WriteOnceArray.mark_failed(edit self, position: Int) -> List<Ticket> fails WriteError {
+  claim never panics
   claim succeeds == ((old self).state(position) is some(:missing | :failed))
   claim if fails error { error.describes(position, @state(position)) }
   claim if (old self).state(position) == :missing {
@@ -221,6 +229,7 @@ pub fn WriteOnceArray.mark_failed(edit self, position: Int) -> List<Ticket> fail
 
 // Withdraws a ticket, so that it's never settled. Returns false if it was no longer waiting.
 pub fn WriteOnceArray.cancel(edit self, ticket: Ticket) -> ignorable Bool {
+  claim never panics
   claim identical(@cells, old @cells)
   claim result == ((old self).waiting_for(ticket) is not none)
   claim if result { @has_ended_just(old self, [ticket]) } else { identical(self, old self) }

@@ -133,11 +133,27 @@ pub spec fn position_in(size: Int, block: Int) -> Int {
   position_in(size, 2 * block)
 }
 
-pub proof fn cover_has_no_repeats(size: Int, cover: [Block], block: Block) {
-  require is_cover(size, cover)
-  claim cover.count_of(block) <= 1
+pub proof fn cover_has_no_repeats(size: Int, cover: [Block], at: Int) {
+  require is_cover(size, cover), 0 <= at < cover.size
+  claim not cover[..at].has(cover[at])
 
-  prove cover.count_of(block) <= times_held(cover, size + position_in(size, block))
+  spec inner = size + position_in(size, cover[at])
+  prove times_held(cover[..at + 1], inner) <= times_held(cover, inner)
+  prove times_held(cover[..at], inner) == 0
+}
+
+pub proof fn one_holder(size: Int, cover: [Block], position: Int, a: Block, b: Block) {
+  require is_cover(size, cover), 0 <= position < size
+  claim if cover.has(a)
+      and cover.has(b)
+      and holds(a, size + position)
+      and holds(b, size + position) {
+    a == b
+  }
+
+  prove if a != b and holds(a, size + position) and holds(b, size + position) {
+    cover.count_of(a) + cover.count_of(b) <= times_held(cover, size + position)
+  }
 }
 
 // How many of the blocks in low..high hold `inner`.

@@ -5,10 +5,12 @@
 // ring for each of its blocks at each level, so a range of n positions is visited O(log² n) times
 // in all, whatever order they're marked in.
 
+must not panic
+
 import ./blocks { Block, is_cover }
 import ./counters {
-  Counters, Level, level_zero_counts, rings, rings_are_rounded_down, rings_at_most_once,
-  unmarked_count,
+  Counters, Level, has_no_repeats, level_zero_counts, rings, rings_are_rounded_down,
+  rings_at_most_once, unmarked_count,
 }
 import ./room { Room }
 
@@ -25,6 +27,8 @@ type Watch {
 pub type Countdown { counters: Counters, watches: Map<Int, Watch>, room: Room = Room.new() }
   claim every _, watch in @watches { is_cover(@counters.marks.size, watch.target.cover) }
   claim every id, watch in @watches { watch.is_armed(id, @counters, 0) }
+  // A watch that has ended listens to nothing.
+  claim every id: Int { @counters.subscriptions.has(id) == @watches.has(id) }
 
 pub fn Countdown.new(size: Size) -> Countdown {
   claim result.marks().size == size and every is_marked in result.marks() { not is_marked }
@@ -41,15 +45,16 @@ pub fn Countdown.unmarked_in(self, cover: [Block]) -> Int {
   @counters.rings_to_come(cover, 0)
 }
 
-// Starts a watch, under an id that isn't in use, on blocks that don't overlap.
+// Starts a watch that's short of its target, under an id that isn't in use.
 pub fn Countdown.watch(edit self, id: Int, take target: Target) {
   proved require is_cover(@marks().size, target.cover)
+  proved require @target(id) is none and not target.is_reached(@marks())
   claim @marks() == (old self).marks()
   claim @target(id) == old target
   claim every other: Int { other == id or @target(other) == (old self).target(other) }
 
   var watch = Watch { target }
-  if not watch.arm(id, edit @counters) { panic("a watch starts short of its target") }
+  if not watch.arm(id, edit @counters) { never }
   @watches[id] = watch
   @room.fit_map(edit @watches)
 }
@@ -100,6 +105,9 @@ pub fn Countdown.mark(edit self, position: Size) -> List<Int> {
 fn count_rings(edit watches: Map<Int, Watch>, rung: [Int], edit counters: Counters) -> List<Int> {
   proved require every _, watch in watches { is_cover(counters.marks.size, watch.target.cover) }
   proved require every id, watch in watches { watch.is_armed(id, counters, Int(rung.has(id))) }
+  proved require has_no_repeats(rung) and every id in rung { watches.has(id) }
+  proved require every id: Int { counters.subscriptions.has(id) == watches.has(id) }
+  claim every id: Int { counters.subscriptions.has(id) == watches.has(id) }
   claim every id, watch in watches { watch.is_armed(id, counters, 0) }
   claim counters.marks == old counters.marks
   claim has_ended_just(watches, old watches, result, counters.marks)
@@ -110,6 +118,8 @@ fn count_rings(edit watches: Map<Int, Watch>, rung: [Int], edit counters: Counte
       watch.is_armed(each, counters, Int(rung[at..].has(each)))
     }
 
+    invariant every each in rung[at..] { watches.has(each) }
+    invariant every each: Int { counters.subscriptions.has(each) == watches.has(each) }
     invariant counters.marks == old counters.marks
     invariant has_ended_just(watches, old watches, reached, counters.marks)
 
@@ -122,7 +132,9 @@ fn count_rings(edit watches: Map<Int, Watch>, rung: [Int], edit counters: Counte
 // Tells a watch of one ring. If that brings it to its target, ends it and returns true.
 fn count_ring(edit watches: Map<Int, Watch>, id: Int, edit counters: Counters) -> Bool {
   proved require every _, watch in watches { is_cover(counters.marks.size, watch.target.cover) }
-  claim counters.keeps_listeners(old counters, id)
+  proved require watches.get(id) is some(watch) and watch.is_armed(id, counters, 1)
+  claim counters.differs_only_for(id, old counters)
+  claim counters.subscriptions.has(id) == not result
   claim every other: Int {
     other == id or watches.get(other) == (old watches).get(other)
   }
@@ -131,12 +143,10 @@ fn count_ring(edit watches: Map<Int, Watch>, id: Int, edit counters: Counters) -
     and if result {
       not watches.has(id) and was.target.is_reached(counters.marks)
     } else {
-      watches.get(id) is some(now)
-        and now.target == was.target
-        and if was.is_armed(id, old counters, 1) { now.is_armed(id, counters, 0) }
+      watches.get(id) is some(now) and now.target == was.target and now.is_armed(id, counters, 0)
     }
 
-  edit watch = watches.get(id) else panic("only a current watch listens")
+  edit watch = watches.get(id) else never
   watch.rings_left -= 1
   if watch.rings_left > 0 { return false }
 
@@ -149,9 +159,10 @@ fn count_ring(edit watches: Map<Int, Watch>, id: Int, edit counters: Counters) -
 // Listens at the highest level that's sure to ring by the time the target is reached. Returns false
 // if there's none, which means that it has been reached.
 fn Watch.arm(edit self, id: Int, edit counters: Counters) -> Bool {
-  proved require is_cover(counters.marks.size, @target.cover)
+  proved require is_cover(counters.marks.size, @target.cover) and not counters.subscriptions.has(id)
+  claim counters.subscriptions.has(id) == result
   claim if result { @is_armed(id, counters, 0) } else { @target.is_reached(counters.marks) }
-  claim counters.keeps_listeners(old counters, id)
+  claim counters.differs_only_for(id, old counters)
 
   for level in reverse 0..counters.top_level(@target.cover) + 1 {
     rings_left = counters.rings_to_come(@target.cover, level) - (@target.spare >> level)
@@ -177,7 +188,7 @@ pub spec fn Target.is_reached(self, marks: [Bool]) -> Bool {
 
 // The watch can't miss its target, once it has counted the `unheard` rings that have just happened.
 spec fn Watch.is_armed(self, id: Int, counters: Counters, unheard: Int) -> Bool {
-  counters.listens(id, @target.cover, @level)
+  counters.is_listening(id, @target.cover, @level)
     and @rings_left > 0
     and @rings_left - unheard
       <= rings(counters.unmarked, @target.cover, @level) - (@target.spare >> @level)
@@ -196,5 +207,5 @@ spec fn has_ended_just(
     and (every id in ended {
       before.get(id) is some(watch) and watch.target.is_reached(marks)
     })
-    and every j in 0..ended.size, i in 0..j { ended[i] != ended[j] }
+    and has_no_repeats(ended)
 }

@@ -3,6 +3,8 @@
 // An alarm at level k is heard only once in every 2^k marks in its block, when count >> k drops.
 // Whoever has far to go can listen at a high level, and costs nothing in between.
 
+must not panic
+
 import ./blocks { Block, holds, is_cover, times_held }
 import ./room { Room }
 
@@ -16,21 +18,32 @@ type Audience { ids: Set<Int> = Set(), room: Room = Room.new() }
 
 type Listeners = Map<Alarm, Audience>
 
+// What one id listens to: the alarms of these blocks at this level.
+pub data Subscription { cover: List<Block>, level: Level }
+
+pub type Subscriptions = SpecMap<Int, Subscription>
+
 pub type Counters {
   pub readonly unmarked: List<Size>,
-  // Has only the alarms that someone listens to and that will ring again.
   listeners: Listeners,
   room: Room = Room.new(),
   // Whether each position has been marked.
   pub readonly marks: ProofOnly<List<Bool>>,
+  pub readonly subscriptions: ProofOnly<Subscriptions>,
 }
   claim @unmarked.size == 2 * @marks.size
   claim every block in blocks.root..@unmarked.size {
     @unmarked[block] == unmarked_below(@marks, block)
   }
 
+  claim every _, subscription in @subscriptions { is_cover(@marks.size, subscription.cover) }
+
+  // Only the alarms that someone listens to and that will ring again are kept.
+  claim has_no_empty_audience(@listeners) and agree(@listeners, @subscriptions, @unmarked)
+
 pub fn Counters.new(size: Size) -> Counters {
   claim result.marks.size == size and every is_marked in result.marks { not is_marked }
+  claim every id: Int { not result.subscriptions.has(id) }
 
   spec marks = range_list(0, size).map(_ => false)
   prove every block in size..2 * size { unmarked_below(marks, block) == 1 } by {
@@ -43,19 +56,37 @@ pub fn Counters.new(size: Size) -> Counters {
     unmarked[block] = unmarked[2 * block] + unmarked[2 * block + 1]
   }
 
-  Counters { unmarked, listeners: Map(), marks: proof_only(marks) }
+  Counters {
+    unmarked,
+    listeners: Map(),
+    marks: proof_only(marks),
+    subscriptions: proof_only(Subscriptions()),
+  }
 }
 
 // How many more times these blocks' alarms at this level would ring, if every position were marked.
 // At level 0, that's their number of unmarked positions.
 pub fn Counters.rings_to_come(self, cover: [Block], level: Level) -> Int {
-  claim result == rings(@unmarked, cover, level)
+  proved require is_cover(@marks.size, cover)
+  claim result == rings(@unmarked, cover, level) and 0 <= result <= @marks.size
 
-  cover.sum(block => @unmarked[block] >> level)
+  proof level_zero_counts(self, cover)
+  proof rings_are_rounded_down(@unmarked, cover, level)
+  var total = 0
+  for at, block in cover {
+    invariant total == rings(@unmarked, cover[..at], level)
+
+    prove rings(@unmarked, cover[..at + 1], level) <= rings(@unmarked, cover, level)
+    total += @unmarked[block] >> level
+  }
+
+  total
 }
 
 // A level above which none of these blocks' alarms will ring again.
 pub fn Counters.top_level(self, cover: [Block]) -> Level {
+  proved require is_cover(@marks.size, cover)
+
   var level: Level = 0
   for block in cover {
     while @unmarked[block] >> level > 1 { level += 1 }
@@ -65,19 +96,26 @@ pub fn Counters.top_level(self, cover: [Block]) -> Level {
 }
 
 pub fn Counters.listen(edit self, id: Int, cover: [Block], level: Level) {
-  claim @listens(id, cover, level)
-  claim every other: Int, alarm: Alarm {
-    if hears(old @listeners, other, alarm) { hears(@listeners, other, alarm) }
-  }
+  proved require is_cover(@marks.size, cover) and not @subscriptions.has(id)
+  claim @is_listening(id, cover, level) and @differs_only_for(id, old self)
 
-  for block in cover {
+  for at, block in cover {
+    invariant has_no_empty_audience(@listeners)
+    invariant every other: Int, alarm: Alarm {
+      hears(@listeners, other, alarm)
+        == (hears(old @listeners, other, alarm)
+          or (other == id and is_due(@unmarked, cover[..at], level, alarm)))
+    }
+
     if @unmarked[block] >> level > 0 { add_listener(edit @listeners, id, Alarm { block, level }) }
   }
 
   @room.fit_map(edit @listeners)
+  @subscriptions = proof_only(@subscriptions.with_entry(id, Subscription { cover, level }))
 }
 
 fn add_listener(edit listeners: Listeners, id: Int, alarm: Alarm) {
+  claim if has_no_empty_audience(old listeners) { has_no_empty_audience(listeners) }
   claim every other: Int, each: Alarm {
     hears(listeners, other, each)
       == (hears(old listeners, other, each) or (other == id and each == alarm))
@@ -89,26 +127,37 @@ fn add_listener(edit listeners: Listeners, id: Int, alarm: Alarm) {
 }
 
 pub fn Counters.stop_listening(edit self, id: Int, cover: [Block], level: Level) {
-  claim every other: Int, alarm: Alarm {
-    if other != id and hears(old @listeners, other, alarm) { hears(@listeners, other, alarm) }
-  }
+  proved require @is_listening(id, cover, level)
+  claim not @subscriptions.has(id) and @differs_only_for(id, old self)
 
-  for block in cover {
+  spec size = @marks.size
+  for at, block in cover {
+    invariant has_no_empty_audience(@listeners)
+    invariant every other: Int, alarm: Alarm {
+      hears(@listeners, other, alarm)
+        == (hears(old @listeners, other, alarm)
+          and not (other == id and is_due(@unmarked, cover[..at], level, alarm)))
+    }
+
+    proof blocks.cover_has_no_repeats(size, cover, at)
     if @unmarked[block] >> level > 0 {
       remove_listener(edit @listeners, id, Alarm { block, level })
     }
   }
 
   @room.fit_map(edit @listeners)
+  @subscriptions = proof_only(@subscriptions.without(id))
 }
 
 fn remove_listener(edit listeners: Listeners, id: Int, alarm: Alarm) {
+  proved require hears(listeners, id, alarm)
+  claim if has_no_empty_audience(old listeners) { has_no_empty_audience(listeners) }
   claim every other: Int, each: Alarm {
     hears(listeners, other, each)
       == (hears(old listeners, other, each) and not (other == id and each == alarm))
   }
 
-  edit audience = listeners.get(alarm) else panic("an alarm that will ring again has its listeners")
+  edit audience = listeners.get(alarm) else never
   audience.ids.swap_remove(id)
   audience.room.fit_set(edit audience.ids)
   if audience.ids.is_empty() { listeners.swap_remove(alarm) }
@@ -118,73 +167,148 @@ fn remove_listener(edit listeners: Listeners, id: Int, alarm: Alarm) {
 pub fn Counters.mark(edit self, position: Size) -> List<Int> {
   proved require position < @marks.size and not @marks[position]
   claim @marks == (old @marks).with_item_at(position, true)
+  claim identical(@subscriptions, old @subscriptions)
   claim every each in 0..@unmarked.size {
     @unmarked[each] == (old @unmarked)[each] - Int(holds(each, @marks.size + position))
   }
 
-  claim every id: Int, alarm: Alarm {
-    if hears(old @listeners, id, alarm) {
-      is_served(
-        @listeners,
-        result,
-        id,
-        alarm,
-        rings_of(old @unmarked, alarm.block, alarm.level),
-        rings_of(@unmarked, alarm.block, alarm.level),
-      )
-    }
+  // Just those who listen to an alarm that has rung are told, and each of them once.
+  claim every id: Int {
+    result.has(id) == is_rung(@subscriptions, id, old @unmarked, @unmarked)
   }
 
-  leaf = blocks.leaf(@unmarked.size / 2, position)
-  var rung = List<Int>(), block = leaf
-  while block >= blocks.root {
-    invariant every each in 0..@unmarked.size {
-      @unmarked[each] == (old @unmarked)[each] - Int(each > block and holds(each, leaf))
-    }
-
-    invariant every each in 0..=block { holds(each, leaf) == holds(each, block) }
-
-    @unmarked[block] -= 1
-    ring(edit @listeners, block, @unmarked[block], edit rung)
-    block /= 2
-  }
-
-  @room.fit_map(edit @listeners)
+  claim has_no_repeats(result)
 
   prove every each in blocks.root..@unmarked.size {
-    @unmarked[each] == unmarked_below(@marks.with_item_at(position, true), each)
+    unmarked_below(@marks.with_item_at(position, true), each)
+      == @unmarked[each] - Int(holds(each, @marks.size + position))
   } by {
     count_after_mark(@marks, position, each)
   }
 
+  rung = count_down_from(position, edit @unmarked, edit @listeners, @subscriptions)
+  @room.fit_map(edit @listeners)
   @marks = proof_only(@marks.with_item_at(position, true))
   rung
 }
 
+// Takes one from the count of each block that holds a position, and returns the listeners that this
+// rings.
+fn count_down_from(
+  position: Size,
+  edit unmarked: List<Size>,
+  edit listeners: Listeners,
+  subscriptions: ProofOnly<Subscriptions>,
+) -> List<Int> {
+  proved require position < unmarked.size / 2
+  proved require every _, own in subscriptions { is_cover(unmarked.size / 2, own.cover) }
+  proved require every each, count in unmarked {
+    count >= Int(holds(each, unmarked.size / 2 + position))
+  }
+
+  proved require has_no_empty_audience(listeners) and agree(listeners, subscriptions, unmarked)
+  claim unmarked.size == old unmarked.size and every each in 0..unmarked.size {
+    unmarked[each] == (old unmarked)[each] - Int(holds(each, unmarked.size / 2 + position))
+  }
+
+  claim has_no_empty_audience(listeners) and agree(listeners, subscriptions, unmarked)
+  claim every id: Int {
+    result.has(id) == is_rung(subscriptions, id, old unmarked, unmarked)
+  }
+
+  claim has_no_repeats(result)
+
+  leaf = blocks.leaf(unmarked.size / 2, position)
+  var rung = List<Int>(), block = leaf
+  while block >= blocks.root {
+    invariant every each in 0..unmarked.size {
+      unmarked[each] == (old unmarked)[each] - Int(each > block and holds(each, leaf))
+    }
+
+    invariant every each in 0..=block { holds(each, leaf) == holds(each, block) }
+    invariant has_no_empty_audience(listeners) and agree(listeners, subscriptions, unmarked)
+    invariant every id: Int {
+      rung.has(id) == is_rung(subscriptions, id, old unmarked, unmarked)
+    }
+
+    invariant has_no_repeats(rung)
+
+    prove every id in rung {
+      subscriptions.get(id) is some(own) and not own.cover.has(block)
+    } by {
+      rings_in_one_block(subscriptions, id, old unmarked, unmarked, position, block)
+    }
+
+    spec before = unmarked
+    count_down(edit unmarked, block, edit listeners, edit rung, subscriptions)
+    prove every id: Int {
+      rung.has(id) == is_rung(subscriptions, id, old unmarked, unmarked)
+    } by {
+      rings_add_up(subscriptions, id, old unmarked, before, unmarked)
+    }
+
+    block /= 2
+  }
+
+  rung
+}
+
+// Takes one from a block's count, and adds the listeners that this rings to `rung`.
+fn count_down(
+  edit unmarked: List<Size>,
+  block: Block,
+  edit listeners: Listeners,
+  edit rung: List<Int>,
+  subscriptions: ProofOnly<Subscriptions>,
+) {
+  proved require block < unmarked.size and unmarked[block] > 0
+  proved require has_no_empty_audience(listeners) and agree(listeners, subscriptions, unmarked)
+  proved require has_no_repeats(rung) and every id in rung {
+    subscriptions.get(id) is some(own) and not own.cover.has(block)
+  }
+
+  claim unmarked == (old unmarked).with_item_at(block, (old unmarked)[block] - 1)
+  claim has_no_empty_audience(listeners) and agree(listeners, subscriptions, unmarked)
+  claim has_no_repeats(rung)
+  claim every id: Int {
+    rung.has(id) == ((old rung).has(id) or is_rung(subscriptions, id, old unmarked, unmarked))
+  }
+
+  unmarked[block] -= 1
+  ring(edit listeners, block, unmarked[block], edit rung, subscriptions)
+}
+
 // Rings the alarms of a block whose count has just fallen by one, to `count`.
-fn ring(edit listeners: Listeners, block: Block, count: Size, edit rung: List<Int>) {
-  claim every id in old rung { rung.has(id) }
-  claim every id: Int, alarm: Alarm {
-    if hears(old listeners, id, alarm) {
-      if alarm.block == block {
-        is_served(listeners, rung, id, alarm, (count + 1) >> alarm.level, count >> alarm.level)
-      } else {
-        hears(listeners, id, alarm)
-      }
+fn ring(
+  edit listeners: Listeners,
+  block: Block,
+  count: Size,
+  edit rung: List<Int>,
+  subscriptions: ProofOnly<Subscriptions>,
+) {
+  proved require has_no_empty_audience(listeners) and has_no_repeats(rung)
+  proved require every id: Int, level: Level {
+    if hears(listeners, id, Alarm { block, level }) {
+      level_of(subscriptions, id) == level and not rung.has(id)
     }
   }
 
+  claim has_no_empty_audience(listeners) and has_no_repeats(rung)
+  claim has_rung_below(64, block, count, old listeners, listeners, old rung, rung, subscriptions)
+
   var level: Level = 0
   while count >> level != (count + 1) >> level {
-    invariant every id: Int, each: Alarm {
-      if hears(old listeners, id, each) {
-        if each.block == block and each.level < level {
-          is_served(listeners, rung, id, each, (count + 1) >> each.level, count >> each.level)
-        } else {
-          hears(listeners, id, each)
-        }
-      }
-    }
+    invariant has_no_empty_audience(listeners) and has_no_repeats(rung)
+    invariant has_rung_below(
+      level,
+      block,
+      count,
+      old listeners,
+      listeners,
+      old rung,
+      rung,
+      subscriptions,
+    )
 
     alarm = Alarm { block, level }
     if listeners.get(alarm) is some(audience) {
@@ -194,10 +318,19 @@ fn ring(edit listeners: Listeners, block: Block, count: Size, edit rung: List<In
 
     level += 1
   }
+
+  prove every higher: Level {
+    if higher >= level { count >> higher == (count + 1) >> higher }
+  } by {
+    silent_above(count, level, higher)
+  }
 }
 
 fn add_all(edit list: List<Int>, ids: Set<Int>) {
   claim every id: Int { list.has(id) == ((old list).has(id) or ids.has(id)) }
+  claim if has_no_repeats(old list) and (every id in old list { not ids.has(id) }) {
+    has_no_repeats(list)
+  }
 
   for id in ids { list.push(id) }
 }
@@ -219,30 +352,74 @@ spec fn hears(listeners: Listeners, id: Int, alarm: Alarm) -> Bool {
   listeners.get(alarm) is some(audience) and audience.ids.has(id)
 }
 
-// A listener was told if the alarm rang, and still listens if it will ring again.
-spec fn is_served(
-  listeners: Listeners,
-  rung: [Int],
-  id: Int,
-  alarm: Alarm,
-  rings_before: Int,
-  rings_after: Int,
-) -> Bool {
-  (rings_after == rings_before or rung.has(id))
-    and (rings_after == 0 or hears(listeners, id, alarm))
+pub spec fn has_no_repeats(ids: [Int]) -> Bool {
+  every j in 0..ids.size, i in 0..j { ids[i] != ids[j] }
 }
 
-// Whether this id will hear every ring that's to come from these blocks at this level.
-pub spec fn Counters.listens(self, id: Int, cover: [Block], level: Level) -> Bool {
-  every block in cover {
-    rings_of(@unmarked, block, level) == 0 or hears(@listeners, id, Alarm { block, level })
+spec fn has_no_empty_audience(listeners: Listeners) -> Bool {
+  every _, audience in listeners { audience.ids.size > 0 }
+}
+
+// Whether this is one of a cover's alarms at this level, and will ring again.
+spec fn is_due(counts: [Size], cover: [Block], level: Level, alarm: Alarm) -> Bool {
+  alarm.level == level and cover.has(alarm.block) and rings_of(counts, alarm.block, level) > 0
+}
+
+// Whether everyone hears just the alarms that they've subscribed to and that will ring again.
+spec fn agree(listeners: Listeners, subscriptions: Subscriptions, counts: [Size]) -> Bool {
+  every id: Int, alarm: Alarm {
+    hears(listeners, id, alarm)
+      == (subscriptions.get(id) is some(own) and is_due(counts, own.cover, own.level, alarm))
   }
 }
 
+spec fn level_of(subscriptions: Subscriptions, id: Int) -> Level {
+  subscriptions.get(id)?.level else 0
+}
+
+// Whether one of this id's alarms rang as the counts fell from `before` to `after`.
+pub spec fn is_rung(subscriptions: Subscriptions, id: Int, before: [Size], after: [Size]) -> Bool {
+  subscriptions.get(id) is some(own) and any block in own.cover {
+    rings_of(after, block, own.level) != rings_of(before, block, own.level)
+  }
+}
+
+// What `ring` has done once it has been through the levels below `end`.
+spec fn has_rung_below(
+  end: Int,
+  block: Block,
+  count: Size,
+  before: Listeners,
+  after: Listeners,
+  rung_before: [Int],
+  rung: [Int],
+  subscriptions: Subscriptions,
+) -> Bool {
+  (every id: Int, alarm: Alarm {
+    hears(after, id, alarm)
+      == (hears(before, id, alarm)
+        and not (alarm.block == block
+          and alarm.level < end
+          and count >> alarm.level == 0
+          and (count + 1) >> alarm.level > 0))
+  })
+    and every id: Int {
+      rung.has(id)
+        == (rung_before.has(id)
+          or (level_of(subscriptions, id) < end
+            and hears(before, id, Alarm { block, level: level_of(subscriptions, id) })
+            and count >> level_of(subscriptions, id) != (count + 1) >> level_of(subscriptions, id)))
+    }
+}
+
+pub spec fn Counters.is_listening(self, id: Int, cover: [Block], level: Level) -> Bool {
+  @subscriptions.get(id) is some(own) and own.cover == cover and own.level == level
+}
+
 // Nothing has changed, except perhaps what this id listens to.
-pub spec fn Counters.keeps_listeners(self, before: Counters, id: Int) -> Bool {
-  @unmarked == before.unmarked and @marks == before.marks and every other: Int, alarm: Alarm {
-    if other != id and hears(before.listeners, other, alarm) { hears(@listeners, other, alarm) }
+pub spec fn Counters.differs_only_for(self, id: Int, before: Counters) -> Bool {
+  @unmarked == before.unmarked and @marks == before.marks and every other: Int {
+    other == id or @subscriptions.get(other) == before.subscriptions.get(other)
   }
 }
 

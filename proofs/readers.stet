@@ -83,6 +83,18 @@ proof fn counts_decide_waiters(waiting: Map<Int, Waiter>, states: [State]) {
   }
 }
 
+// A need that's undecided is short of both its targets.
+proof fn undecided_goal(readers: Readers, goal: Goal, need: Need, states: [State]) {
+  require readers.has_marks_of(states), goal.stands_for(need, states.size)
+  require not need.is_met(states), not need.is_impossible(states)
+  claim goal.count > 0
+  claim unmarked_count(readers.fills.marks(), goal.cover) > goal.width - goal.count
+  claim unmarked_count(readers.failures.marks(), goal.cover) >= goal.count
+
+  goal_decides_need(goal, need, states)
+  cover_counts_need(goal, need, states, :filled)
+}
+
 // A fill makes no need impossible, and a failure meets none.
 proof fn only_one_way(waiting: Map<Int, Waiter>, states: [State], position: Int, state: State) {
   spec after = states.with_item_at(position, state)

@@ -91,3 +91,55 @@ pub proof fn rings_at_most_once(
   prove rings(after.unmarked, cover, level)
     >= rings(before.unmarked, cover, level) - times_held(cover, leaf)
 }
+
+// The blocks above a position that have yet to be counted aren't in a cover that has already rung.
+proof fn rings_in_one_block(
+  subscriptions: Subscriptions,
+  id: Int,
+  before: [Size],
+  after: [Size],
+  position: Size,
+  block: Block,
+) {
+  spec size = before.size / 2
+
+  require position < size, after.size == before.size, holds(block, size + position)
+  require every _, own in subscriptions { is_cover(size, own.cover) }
+  require every each in 0..after.size {
+    after[each] == before[each] - Int(each > block and holds(each, size + position))
+  }
+
+  require is_rung(subscriptions, id, before, after)
+
+  claim subscriptions.get(id) is some(own) and not own.cover.has(block)
+
+  if subscriptions.get(id) is some(own) {
+    prove every other in own.cover {
+      not (own.cover.has(block) and other != block and holds(other, size + position))
+    } by {
+      blocks.one_holder(size, own.cover, position, other, block)
+    }
+  }
+}
+
+// If a block's alarm at one level doesn't ring, nor do those above it.
+proof fn silent_above(count: Size, level: Level, higher: Level) {
+  require level <= higher, count >> level == (count + 1) >> level
+  claim count >> higher == (count + 1) >> higher
+
+  if higher > level { silent_above(count, level, higher - 1) }
+}
+
+// Counts only fall, so an alarm that rang in either of two falls rang in the whole of them.
+proof fn rings_add_up(
+  subscriptions: Subscriptions,
+  id: Int,
+  start: [Size],
+  middle: [Size],
+  end: [Size],
+) {
+  require start.size == middle.size, middle.size == end.size
+  require every block in 0..end.size { start[block] >= middle[block] >= end[block] }
+  claim is_rung(subscriptions, id, start, end)
+    == (is_rung(subscriptions, id, start, middle) or is_rung(subscriptions, id, middle, end))
+}
