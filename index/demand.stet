@@ -106,16 +106,22 @@ pub fn Demand.ranking(self, limit: Size) -> List<Blocker> {
   }
 
   var ranking = List<Blocker>(), candidates = Heap<Candidate>()
-  if @size() > 0 { @offer(blocks.root, 0, edit candidates) }
+  if @size() > 0 {
+    proof block_count(self, blocks.root)
+    @offer(blocks.root, 0, edit candidates)
+  }
+
   prove every position in 0..@size() { holds(blocks.root, @size() + position) } by {
     root_holds(@size() + position)
   }
 
-  while ranking.size < limit {
+  // No block is a candidate twice, so there are always enough passes.
+  for pass in 0..@worst.size {
     // The ranking is right so far, and each wanted position that it lacks is in one candidate.
     invariant @is_top(ranking) and @accounts_for_all(ranking, candidates.items())
-    decreases @blocks_left(candidates.items())
+    invariant ranking.size <= limit and @blocks_left(candidates.items()) <= @worst.size - pass
 
+    if ranking.size == limit { break }
     spec frontier = candidates.items()
     candidate = @pop_worst(edit candidates) else break
     if candidate.block >= @size() {

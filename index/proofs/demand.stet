@@ -126,7 +126,33 @@ spec fn Demand.blocks_in(self, block: Int) -> Int {
   }
 }
 
-// The ranking takes each block from the heap at most once, so this falls on every pass.
+spec fn Demand.width(self, block: Int) -> Int {
+  range_list(0, @size()).count(position => holds(block, @size() + position))
+}
+
+proof fn block_count(demand: Demand, block: Int) {
+  spec size = demand.size()
+
+  require blocks.root <= block < 2 * size
+  decreases 2 * size - block
+
+  claim demand.blocks_in(block) < 2 * demand.width(block)
+
+  if block < size {
+    block_count(demand, 2 * block)
+    block_count(demand, 2 * block + 1)
+    prove every position in 0..size {
+      Int(holds(block, size + position))
+        == Int(holds(2 * block, size + position)) + Int(holds(2 * block + 1, size + position))
+    } by {
+      blocks.one_child_holds(block, size + position)
+    }
+  } else {
+    prove holds(block, size + range_list(0, size)[block - size])
+  }
+}
+
+// The blocks that could still become candidates. This falls on every pass of the ranking.
 spec fn Demand.blocks_left(self, candidates: [Candidate]) -> Int {
   candidates.sum(candidate => @blocks_in(candidate.block))
 }
