@@ -65,6 +65,13 @@ pub spec fn WriteOnceArray.is_over(self, ticket: Ticket) -> Bool {
   ticket.number < @readers.tickets_issued and @waiting_for(ticket) is none
 }
 
+// Whether any of the array's tables has an entry for a ticket.
+pub spec fn WriteOnceArray.mentions(self, ticket: Ticket) -> Bool {
+  @readers.waiting.has(ticket.number)
+    or @readers.fills.mentions(ticket.number)
+    or @readers.failures.mentions(ticket.number)
+}
+
 // Whether these are in the order they were registered, with no repeats.
 pub spec fn is_in_order(tickets: [Ticket]) -> Bool {
   every j in 0..tickets.size, i in 0..j { tickets[i].number < tickets[j].number }

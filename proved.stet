@@ -4,11 +4,25 @@ import ./writeonce { Blocker, Need, Ticket, WriteOnceArray }
 
 pub type Call = write(Int, Text) | mark_failed(Int) | register(Need) | cancel(Ticket)
 
+spec fn keeps_waiting(
+  before: WriteOnceArray<Text>,
+  after: WriteOnceArray<Text>,
+  ticket: Ticket,
+) -> Bool {
+  before.waiting_for(ticket) is none or after.waiting_for(ticket) == before.waiting_for(ticket)
+}
+
 // Makes a call, and returns the tickets that it settled.
 fn perform(edit array: WriteOnceArray<Text>, call: Call) -> List<Ticket> {
   claim every ticket in result { not (old array).is_over(ticket) and array.is_over(ticket) }
   claim every ticket: Ticket {
     if (old array).is_over(ticket) { array.is_over(ticket) }
+  }
+
+  claim every ticket: Ticket {
+    if not result.has(ticket) and call != :cancel(ticket) {
+      keeps_waiting(old array, array, ticket)
+    }
   }
 
   claim writeonce.is_in_order(result) and array.keeps_cells_of(old array)
@@ -29,13 +43,24 @@ pub fn perform_all(edit array: WriteOnceArray<Text>, calls: [Call]) -> List<Tick
   claim every j in 0..result.size, i in 0..j { result[i] != result[j] }
   claim every ticket in result { not (old array).is_over(ticket) }
 
+  // No ticket is lost: one that wasn't returned or canceled still waits for the same need.
+  claim every ticket: Ticket {
+    result.has(ticket) or calls.has(:cancel(ticket)) or keeps_waiting(old array, array, ticket)
+  }
+
   // A value that a reader has seen is still there.
   claim every position in 0..(old array).size() {
     if (old array).get(position) is some(value) { array.get(position) == value }
   }
 
   var settled = List<Ticket>()
-  for call in calls {
+  for at, call in calls {
+    invariant every ticket: Ticket {
+      settled.has(ticket)
+        or calls[..at].has(:cancel(ticket))
+        or keeps_waiting(old array, array, ticket)
+    }
+
     invariant every ticket in settled { array.is_over(ticket) and not (old array).is_over(ticket) }
     invariant every ticket: Ticket {
       if (old array).is_over(ticket) { array.is_over(ticket) }
@@ -70,6 +95,19 @@ pub fn write_and_wake(
 pub proof fn nobody_waits_forever(array: WriteOnceArray<Text>, ticket: Ticket) {
   require every state in array.states() { state != :missing }
   claim array.waiting_for(ticket) is none
+}
+
+// Nothing is kept for a ticket once it's settled or canceled.
+pub proof fn nothing_is_left_behind(array: WriteOnceArray<Text>, ticket: Ticket) {
+  claim array.mentions(ticket) == (array.waiting_for(ticket) is not none)
+}
+
+// Looking at an array is safe, whatever the position or the ticket.
+pub fn look(array: WriteOnceArray<Text>, position: Int, ticket: Ticket) {
+  claim never panics
+
+  _ = (array.size(), array.state(position), array.get(position))
+  _ = (array.waiting_count(), array.waiting_for(ticket))
 }
 
 // A scheduler that works on the worst blocker is never sent to a cell that's filled or failed.

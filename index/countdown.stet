@@ -182,6 +182,8 @@ pub spec fn Countdown.marks(self) -> [Bool] { @counters.marks }
 
 pub spec fn Countdown.target(self, id: Int) -> Target? { @watches.get(id)?.target }
 
+pub spec fn Countdown.mentions(self, id: Int) -> Bool { @watches.has(id) or @counters.mentions(id) }
+
 pub spec fn Target.is_reached(self, marks: [Bool]) -> Bool {
   unmarked_count(marks, @cover) <= @spare
 }

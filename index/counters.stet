@@ -412,6 +412,10 @@ spec fn has_rung_below(
     }
 }
 
+pub spec fn Counters.mentions(self, id: Int) -> Bool {
+  any alarm: Alarm { hears(@listeners, id, alarm) }
+}
+
 pub spec fn Counters.is_listening(self, id: Int, cover: [Block], level: Level) -> Bool {
   @subscriptions.get(id) is some(own) and own.cover == cover and own.level == level
 }
