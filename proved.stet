@@ -55,6 +55,7 @@ pub fn perform_all(edit array: WriteOnceArray<Text>, calls: [Call]) -> List<Tick
 
   var settled = List<Ticket>()
   for at, call in calls {
+    // Each ticket is accounted for by the calls so far.
     invariant every ticket: Ticket {
       settled.has(ticket)
         or calls[..at].has(:cancel(ticket))

@@ -139,7 +139,6 @@ pub proof fn cover_has_no_repeats(size: Int, cover: [Block], at: Int) {
 
   spec inner = size + position_in(size, cover[at])
   prove times_held(cover[..at + 1], inner) <= times_held(cover, inner)
-  prove times_held(cover[..at], inner) == 0
 }
 
 pub proof fn one_holder(size: Int, cover: [Block], position: Int, a: Block, b: Block) {

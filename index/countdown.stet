@@ -118,6 +118,7 @@ fn count_rings(edit watches: Map<Int, Watch>, rung: [Int], edit counters: Counte
       watch.is_armed(each, counters, Int(rung[at..].has(each)))
     }
 
+    // The watches still to be told are all there, and those that have ended are listed.
     invariant every each in rung[at..] { watches.has(each) }
     invariant every each: Int { counters.subscriptions.has(each) == watches.has(each) }
     invariant counters.marks == old counters.marks

@@ -100,6 +100,7 @@ pub fn Counters.listen(edit self, id: Int, cover: [Block], level: Level) {
   claim @is_listening(id, cover, level) and @differs_only_for(id, old self)
 
   for at, block in cover {
+    // The prover can find this one itself, but only by a long search.
     invariant has_no_empty_audience(@listeners)
     invariant every other: Int, alarm: Alarm {
       hears(@listeners, other, alarm)
@@ -132,6 +133,7 @@ pub fn Counters.stop_listening(edit self, id: Int, cover: [Block], level: Level)
 
   spec size = @marks.size
   for at, block in cover {
+    // The prover can find this one itself, but only by a long search.
     invariant has_no_empty_audience(@listeners)
     invariant every other: Int, alarm: Alarm {
       hears(@listeners, other, alarm)
@@ -226,12 +228,9 @@ fn count_down_from(
     }
 
     invariant every each in 0..=block { holds(each, leaf) == holds(each, block) }
-    invariant has_no_empty_audience(listeners) and agree(listeners, subscriptions, unmarked)
     invariant every id: Int {
       rung.has(id) == is_rung(subscriptions, id, old unmarked, unmarked)
     }
-
-    invariant has_no_repeats(rung)
 
     prove every id in rung {
       subscriptions.get(id) is some(own) and not own.cover.has(block)
@@ -239,14 +238,7 @@ fn count_down_from(
       rings_in_one_block(subscriptions, id, old unmarked, unmarked, position, block)
     }
 
-    spec before = unmarked
     count_down(edit unmarked, block, edit listeners, edit rung, subscriptions)
-    prove every id: Int {
-      rung.has(id) == is_rung(subscriptions, id, old unmarked, unmarked)
-    } by {
-      rings_add_up(subscriptions, id, old unmarked, before, unmarked)
-    }
-
     block /= 2
   }
 
@@ -298,7 +290,6 @@ fn ring(
 
   var level: Level = 0
   while count >> level != (count + 1) >> level {
-    invariant has_no_empty_audience(listeners) and has_no_repeats(rung)
     invariant has_rung_below(
       level,
       block,
@@ -321,8 +312,6 @@ fn ring(
 
   prove every higher: Level {
     if higher >= level { count >> higher == (count + 1) >> higher }
-  } by {
-    silent_above(count, level, higher)
   }
 }
 

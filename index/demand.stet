@@ -75,7 +75,6 @@ pub fn Demand.remove_reader(edit self, cover: [Block]) {
   for at, block in cover {
     invariant @has_changed_by(old self, cover[..at], -1)
 
-    prove cover[..at + 1].count_of(block) <= cover.count_of(block)
     @change_block(block, -1)
   }
 }
@@ -206,8 +205,6 @@ fn Demand.change_block(edit self, block: Block, change: Int) {
   claim every position in 0..@size() {
     @load(position)
       == (old self).load(position) + if holds(block, @size() + position) { change } else { 0 }
-  } by {
-    total_changes(old @readers, @readers, block, @size() + position)
   }
 
   spec size = @size()

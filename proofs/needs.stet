@@ -68,6 +68,8 @@ proof fn cover_counts_need(goal: Goal, need: Need, states: [State], state: State
 
 proof fn whole_need_is_decided(need: Need, states: [State]) {
   require need.fits(states.size), need is not :any_of(_, _, _)
+
+  // Taking the cases one by one keeps these searches short.
   claim need.is_met(states) == all_are(need, states, :filled) by { cases need }
   claim need.is_impossible(states) == not none_is(need, states, :failed) by { cases need }
 }

@@ -121,25 +121,3 @@ proof fn rings_in_one_block(
     }
   }
 }
-
-// If a block's alarm at one level doesn't ring, nor do those above it.
-proof fn silent_above(count: Size, level: Level, higher: Level) {
-  require level <= higher, count >> level == (count + 1) >> level
-  claim count >> higher == (count + 1) >> higher
-
-  if higher > level { silent_above(count, level, higher - 1) }
-}
-
-// Counts only fall, so an alarm that rang in either of two falls rang in the whole of them.
-proof fn rings_add_up(
-  subscriptions: Subscriptions,
-  id: Int,
-  start: [Size],
-  middle: [Size],
-  end: [Size],
-) {
-  require start.size == middle.size, middle.size == end.size
-  require every block in 0..end.size { start[block] >= middle[block] >= end[block] }
-  claim is_rung(subscriptions, id, start, end)
-    == (is_rung(subscriptions, id, start, middle) or is_rung(subscriptions, id, middle, end))
-}
