@@ -20,11 +20,15 @@
 5. A call that's refused changes nothing.
 6. The report of what's holding readers up names only missing positions, with their true counts,
    worst first.
-7. A write doesn't check every waiter.
+7. A write doesn't check every waiter, and a report of blockers scans neither the cells nor the tickets.
+8. Every call ends, and no argument makes one panic partway through a change.
+9. An array's memory follows the tickets that are waiting now, and not those that have come and gone.
 
 ## Other rules
 - A need for nothing (an empty range, an empty list or a count of 0) is ready at once.
 - A count that's negative or larger than its range is refused as a mistake, and not called impossible.
+- A list is refused for its first position outside the array. If a range and its count are both wrong,
+  the error is about the range.
 - A position that a list repeats counts once.
 - The report of blockers leaves out positions that nobody is waiting on.
 - A second write is compared by `==`, and the first value is the one kept. So a repeated NaN is refused.

@@ -65,9 +65,13 @@ or for any few cells of one, is visited O(log² n) times in its whole life, and 
 position. [index/countdown.stet](index/countdown.stet) says how. `blockers` doesn't scan the cells or
 the tickets either, so it can be called after every write.
 
+An array gives back a ticket's memory once that's settled or canceled. Its hash tables grow as tickets
+come, and shrink when they fall to a quarter of their peak. So now and then one call rebuilds a table,
+and the costs above are averages over many calls.
+
 In [bench/main.stet](bench/main.stet), filling a million cells takes under a second with no readers,
-and 1 to 7 seconds with 100,000 of them. Registering takes 2 to 11 µs. An array of Ints takes
-about 90 bytes a cell, and a waiting ticket for a long range about 2 KB.
+and 1 to 9 seconds with 100,000 of them. Registering takes 2 to 11 µs. An array of Ints takes
+about 110 bytes a cell, and a waiting ticket for a long range about 2 KB.
 
 ## What's proved
 
@@ -75,18 +79,35 @@ about 90 bytes a cell, and a waiting ticket for a long range about 2 KB.
   cell is missing or holds an equal value.
 - A write returns exactly the waiting tickets whose needs it meets, and a failure exactly those that it
   makes impossible. No other ticket is affected, and none is left waiting once its need is decided.
-- No ticket is settled twice, or after it's canceled.
+- No ticket is settled twice, or after it's canceled. None is lost either: it waits for the same need
+  until a call returns it or cancels it.
 - Tickets that are settled together come back in registration order.
 - `register` accepts every need that fits the array, and answers `:ready` or `:impossible` exactly when
   that's so.
-- A call that's refused changes nothing.
+- A call that's refused changes nothing, and its error names the position, range or count at fault and
+  says what's wrong with it.
 - `blockers` lists the missing positions with the most readers, in order and with their true counts.
+- No table keeps an entry for a ticket that's settled or canceled.
+- Every call ends, and none panics, whatever its arguments. The one exception is a `register` after
+  2^63 tickets have been issued, which is checked at run time, before anything is changed.
 
 [meaning.stet](meaning.stet) defines the claims' terms, and [proved.stet](proved.stet) has the laws
-about a series of calls. The proofs are checked for arrays of Text, and are about calls that return.
+about a series of calls.
+
+The proofs stop at three places:
+- They assume that memory doesn't run out. If it does, as in a `new` of an enormous size, that's a
+  panic.
+- They're checked for arrays of Int and of Text, and the laws in proved.stet for Text alone. With a
+  type of your own, `write` also runs its `==`, on a filled cell that it then leaves alone.
+- They're about one call at a time, so tasks that share an array need a lock.
 
 ## What's only tested
 
-That calls finish without a panic, that a write visits few waiters, and which error a refusal gives.
-The tests also compare the package with a plain model that checks every waiter. Indexes, sums and three
-assumptions about the package's own bookkeeping are checked at run time.
+| What | Where |
+|-|-|
+| A write doesn't check every waiter, and `blockers` scans neither the cells nor the tickets. Every step is counted, as the readers and the cells grow. | [tests/work.tests](tests/work.tests) |
+| The room that tickets took is given back, over many rounds and after a crowd has left. | [tests/memory.tests](tests/memory.tests) |
+| Every answer, including `waiting_count`, agrees with a plain model that checks every waiter. | [tests/model.tests](tests/model.tests) |
+| Workers that race through a lock each get the right answers. | [tests/sharing.tests](tests/sharing.tests) |
+| A million cells work, with every kind of need, cancels, late readers and a report after each change. | [test/](test/) |
+| The wording of each error. | [writeonce.tests](writeonce.tests) |
