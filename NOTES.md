@@ -1,6 +1,10 @@
 # Notes
 
 ## Open questions about the spec
+- **Does "without checking every waiter" have to hold for each single write?** It holds for the
+  readers of other cells. But when all the readers need the same cells, one write can visit them all
+  and settle none: now and then for ranges, and on every write for lists. Bounding each write would
+  take a new index for ranges, and no way is known for lists.
 - **What if a need is already met, or already impossible, when it's registered?** No write could
   settle it, so `register` answers at once and issues no ticket.
 - **Is a second write of the same value a conflict?** It's taken as a job's retry: it's accepted,
@@ -20,7 +24,8 @@
 5. A call that's refused changes nothing.
 6. The report of what's holding readers up names only missing positions, with their true counts,
    worst first.
-7. A write doesn't check every waiter, and a report of blockers scans neither the cells nor the tickets.
+7. A write visits only tickets whose needs include its cell, and few of a range's writes visit its
+   ticket. A report of blockers scans neither the cells nor the tickets.
 8. Every call ends, and no argument makes one panic partway through a change.
 9. An array's memory follows the tickets that are waiting now, and not those that have come and gone.
 

@@ -65,13 +65,18 @@ or for any few cells of one, is visited O(log² n) times in its whole life, and 
 position. [index/countdown.stet](index/countdown.stet) says how. `blockers` doesn't scan the cells or
 the tickets either, so it can be called after every write.
 
+Readers of the same cells are visited together, so one write can visit them all and settle none. With
+100,000 readers of long ranges, a few dozen writes in a million take 10 to 80 ms. A list is visited by
+every write to its cells, so use a range for cells that are side by side.
+
 An array gives back a ticket's memory once that's settled or canceled. Its hash tables grow as tickets
 come, and shrink when they fall to a quarter of their peak. So now and then one call rebuilds a table,
 and the costs above are averages over many calls.
 
 In [bench/main.stet](bench/main.stet), filling a million cells takes under a second with no readers,
 and 1 to 9 seconds with 100,000 of them. Registering takes 2 to 11 µs. An array of Ints takes
-about 110 bytes a cell, and a waiting ticket for a long range about 2 KB.
+about 110 bytes a cell, a waiting ticket for a long range about 2 KB, and one for a list 100 to 400
+bytes a position.
 
 ## What's proved
 
@@ -105,7 +110,7 @@ The proofs stop at three places:
 
 | What | Where |
 |-|-|
-| A write doesn't check every waiter, and `blockers` scans neither the cells nor the tickets. Every step is counted, as the readers and the cells grow. | [tests/work.tests](tests/work.tests) |
+| A write doesn't visit the readers of other cells, and seldom visits a range's. `blockers` scans neither the cells nor the tickets. Every step is counted, as the readers and the cells grow. | [tests/work.tests](tests/work.tests) |
 | The room that tickets took is given back, over many rounds and after a crowd has left. | [tests/memory.tests](tests/memory.tests) |
 | Every answer, including `waiting_count`, agrees with a plain model that checks every waiter. | [tests/model.tests](tests/model.tests) |
 | Workers that race through a lock each get the right answers. | [tests/sharing.tests](tests/sharing.tests) |
