@@ -5,6 +5,9 @@
   readers of other cells. But when all the readers need the same cells, one write can visit them all
   and settle none: now and then for ranges, and on every write for lists. Bounding each write would
   take a new index for ranges, and no way is known for lists.
+- **Should a ticket be tied to its array?** It's only a number, so an array takes another's ticket for
+  its own: `cancel` withdraws the wrong reader, who is then never told. To refuse it, `new` would need
+  an id from its caller, or permission to draw a random one.
 - **What if a need is already met, or already impossible, when it's registered?** No write could
   settle it, so `register` answers at once and issues no ticket.
 - **Is a second write of the same value a conflict?** It's taken as a job's retry: it's accepted,

@@ -54,9 +54,11 @@ Positions count from 0, and a range leaves out its `to`.
 Repeating a write with an `==` value, or repeating a failure, does nothing. Any other change to a cell
 that's filled or failed is refused with a `WriteError`, and so is a position outside the array.
 
-The array never blocks or calls back, so waking a reader is up to you. A ticket can be a Map's key, and
-is only good for the array that issued it. [tests/sharing.tests](tests/sharing.tests) shows how
-workers can share an array.
+The array never blocks or calls back, so waking a reader is up to you. A ticket can be a Map's key.
+[tests/sharing.tests](tests/sharing.tests) shows how workers can share an array.
+
+Keep each array's tickets apart, since nothing catches a mix-up. Every array numbers its tickets from
+0, so two arrays' tickets can be equal, and canceling one on the wrong array withdraws another reader.
 
 ## Speed
 
