@@ -11,7 +11,8 @@
 - **What if a need is already met, or already impossible, when it's registered?** No write could
   settle it, so `register` answers at once and issues no ticket.
 - **Is a second write of the same value a conflict?** It's taken as a job's retry: it's accepted,
-  changes nothing and settles nothing.
+  changes nothing and settles nothing. That takes `==`, so a type without it can't be written, and a
+  retry whose value holds a NaN is refused as a conflict.
 - **Can a failed cell be filled later?** No. Readers may have been told that their need is
   impossible, so a failure is as final as a value.
 - **Which positions hold up a reader who needs any few cells of a range?** Each missing position in
@@ -39,5 +40,6 @@
   the error is about the range.
 - A position that a list repeats counts once.
 - The report of blockers leaves out positions that nobody is waiting on.
-- A second write is compared by `==`, and the first value is the one kept. So a repeated NaN is refused.
+- A second write is compared by `==`, and the first value is the one kept. So -0.0 after 0.0 is accepted,
+  and changes nothing.
 - The array doesn't remember how a ticket ended. To ask again, register the same need.

@@ -54,6 +54,9 @@ Positions count from 0, and a range leaves out its `to`.
 Repeating a write with an `==` value, or repeating a failure, does nothing. Any other change to a cell
 that's filled or failed is refused with a `WriteError`, and so is a position outside the array.
 
+So the values' type has to have `==`. A NaN isn't `==` to itself, and repeating a value that holds one
+is refused. To allow that, give your type an `equals` that compares the float's `bits()`.
+
 The array never blocks or calls back, so waking a reader is up to you. A ticket can be a Map's key.
 [tests/sharing.tests](tests/sharing.tests) shows how workers can share an array.
 

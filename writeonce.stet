@@ -154,7 +154,7 @@ pub fn WriteOnceArray.register(edit self, take need: Need) -> Registration fails
 }
 
 // Fills a cell, and returns the tickets that this satisfies, in the order they were registered.
-// Writing an equal value again does nothing, so a job can safely be run twice.
+// Writing an `==` value again does nothing, so a job can be run twice. A NaN isn't `==` to itself.
 pub fn WriteOnceArray.write<T: Owned + Equal>(
   edit self,
   position: Int,

@@ -23,6 +23,23 @@ test "a value that's equal but not the same doesn't replace the first" {
   expect (try array.get(0)).bits() == 0
 }
 
+type Score { value: F64 }
+
+Score is Equal {
+  fn equals(self, other: Score) -> Bool { @value.bits() == other.value.bits() }
+}
+
+test "a repeated NaN is refused, unless the value's type compares its bits" {
+  nan = 0.0 / 0.0
+  var floats = WriteOnceArray<F64>.new(1), scores = WriteOnceArray<Score>.new(1)
+  expect floats.write(0, nan) == []
+  expect floats.write(0, nan) fails :already_filled(0)
+
+  expect scores.write(0, Score { value: nan }) == []
+  expect scores.write(0, Score { value: nan }) == []
+  expect scores.write(0, Score { value: 1.0 }) fails :already_filled(0)
+}
+
 test "a failed cell stays failed" {
   var array = WriteOnceArray<Text>.new(1)
   expect array.mark_failed(0) == []
