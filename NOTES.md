@@ -16,7 +16,8 @@
 - **Can a failed cell be filled later?** No. Readers may have been told that their need is
   impossible, so a failure is as final as a value.
 - **Which positions hold up a reader who needs any few cells of a range?** Each missing position in
-  the range counts that reader once, though the reader doesn't need them all.
+  the range counts that reader once, though the reader doesn't need them all. So if ten readers need
+  any 2 of 90 cells, all 90 rank above the one cell that nine other readers can't do without.
 
 ## Rules that must always hold
 1. A filled cell never changes, and a write of a different value to it is refused. A failed cell

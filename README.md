@@ -47,7 +47,7 @@ Positions count from 0, and a range leaves out its `to`.
 | `write(position, value)` | Fills a cell, and returns the tickets that this satisfies. |
 | `mark_failed(position)` | Gives up on a cell, and returns the tickets that this makes impossible. |
 | `cancel(ticket)` | Withdraws a ticket. It returns false if that was no longer waiting. |
-| `blockers(limit)` | Returns the missing positions that the most tickets are waiting on, with their counts. Ties go to the lower position. |
+| `blockers(limit)` | Returns the missing positions that the most tickets are waiting on, with their counts. An `:any_of` counts in every missing cell of its range. Ties go to the lower position. |
 | `get(position)`, `state(position)`, `size()` | Read the cells. A state is `:missing`, `:filled` or `:failed`. |
 | `waiting_for(ticket)`, `waiting_count()` | Say what a ticket still waits for, and how many are waiting. |
 
