@@ -98,13 +98,17 @@ bytes a position.
   says what's wrong with it.
 - `blockers` lists the missing positions with the most readers, in order and with their true counts.
 - No table keeps an entry for a ticket that's settled or canceled.
-- Every call ends, and none panics, whatever its arguments. The one exception is a `register` after
-  2^63 tickets have been issued, which is checked at run time, before anything is changed.
+- Every call ends, and none panics, whatever position, need or ticket it's given. The one exception is
+  a `register` after 2^63 tickets have been issued.
 
 [meaning.stet](meaning.stet) defines the claims' terms, and [proved.stet](proved.stet) has the laws
 about a series of calls.
 
-The proofs stop at three places:
+The proofs stop at these places:
+- `new` and `blockers` take a `Size`, which is from 0 to 2^56. Any other number panics in your own
+  code, so for every blocker, pass `size()` as the limit.
+- They don't carry over to a program that says `must not panic`, whose release is rejected if it uses
+  this package. `must only panic explicitly` and `must terminate` both work.
 - They assume that memory doesn't run out. If it does, as in a `new` of an enormous size, that's a
   panic.
 - They're checked for arrays of Int and of Text, and the laws in proved.stet for Text alone. With a
