@@ -8,20 +8,10 @@
 - **Should a ticket be tied to its array?** It's only a number, so an array takes another's ticket for
   its own: `cancel` withdraws the wrong reader, who is then never told. To refuse it, `new` would need
   an id from its caller, or permission to draw a random one.
-- **What if a need is already met, or already impossible, when it's registered?** No write could
-  settle it, so `register` answers at once and issues no ticket.
-- **Is a second write of the same value a conflict?** It's taken as a job's retry: it's accepted,
-  changes nothing and settles nothing. That takes `==`, so a type without it can't be written, and a
-  retry whose value holds a NaN is refused as a conflict.
-- **Can a failed cell be filled later?** No. Readers may have been told that their need is
-  impossible, so a failure is as final as a value.
-- **Which positions hold up a reader who needs any few cells of a range?** Each missing position in
-  the range counts that reader once, though the reader doesn't need them all. So if ten readers need
-  any 2 of 90 cells, all 90 rank above the one cell that nine other readers can't do without.
 
 ## Rules that must always hold
-1. A filled cell never changes, and a write of a different value to it is refused. A failed cell
-   stays failed.
+1. A filled cell never changes, and a write of a different value to it is refused. A failure is as
+   final as a value, since readers may have been told that their need is impossible.
 2. A reader is told by the very write that completes their ticket, or the very failure that makes it
    impossible: never sooner, and never later.
 3. No ticket is settled twice.
@@ -35,12 +25,16 @@
 9. An array's memory follows the tickets that are waiting now, and not those that have come and gone.
 
 ## Other rules
+- A need that's already met or impossible gets its answer at once, and no ticket, since no write could
+  settle it.
 - A need for nothing (an empty range, an empty list or a count of 0) is ready at once.
 - A count that's negative or larger than its range is refused as a mistake, and not called impossible.
 - A list is refused for its first position outside the array. If a range and its count are both wrong,
   the error is about the range.
 - A position that a list repeats counts once.
 - The report of blockers leaves out positions that nobody is waiting on.
+- In that report, an any-few reader counts once in every missing cell of its range, since filling any
+  of them brings that reader nearer.
 - A second write is compared by `==`, and the first value is the one kept. So -0.0 after 0.0 is accepted,
   and changes nothing.
 - The array doesn't remember how a ticket ended. To ask again, register the same need.
