@@ -171,3 +171,12 @@ test "each refusal says what was wrong" {
   expect "{NeedError.bad_range(2, 1)}" == "the range 2..1 runs backward or goes outside the array"
   expect "{NeedError.bad_count(5)}" == "the count 5 is negative or larger than its range"
 }
+
+test "a ticket from one array doesn't withdraw a reader of another" {
+  var left = WriteOnceArray<Int>.new(2), right = WriteOnceArray<Int>.new(2)
+  left_ticket = wait(edit left, :range(0, 2))
+  right_ticket = wait(edit right, :range(0, 1))
+  expect not right.cancel(left_ticket)
+  expect right.write(0, 7) == [right_ticket]
+  expect left_ticket != right_ticket
+}
