@@ -10,7 +10,7 @@ Add it to a Stet project with `stet add PATH/TO/THIS/FOLDER local/writeonce`.
 import local/writeonce { WriteOnceArray }
 
 fn main() {
-  var parts = WriteOnceArray<Text>.new(4)
+  var parts = WriteOnceArray<Text>.new(4, id: 1)
   ticket = match parts.register(:range(0, 2)) {
     :waiting(issued) => issued
     :ready | :impossible => return  // The cells had already decided it.
@@ -42,7 +42,8 @@ Positions count from 0, and a range leaves out its `to`.
 
 | Call | What it does |
 |-|-|
-| `WriteOnceArray<T>.new(size)` | Makes an array of missing cells. Its size is fixed. |
+| `WriteOnceArray<T>.new(size, id)` | Makes an array of missing cells. Its size is fixed. Its id is any Int that you choose. |
+| `id()` | Returns that id. A ticket has it too, as `array_id`, beside its `number`. |
 | `register(need)` | Returns `:waiting(ticket)`, or `:ready` or `:impossible` if there's nothing to wait for. It fails with a `NeedError` if the need doesn't fit the array. |
 | `write(position, value)` | Fills a cell, and returns the tickets that this satisfies. |
 | `mark_failed(position)` | Gives up on a cell, and returns the tickets that this makes impossible. |

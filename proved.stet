@@ -92,6 +92,19 @@ pub fn write_and_wake(
   array.write(position, value)
 }
 
+// An array never takes a ticket with another id for one of its own.
+pub proof fn strangers_never_wait(array: WriteOnceArray<Text>, ticket: Ticket) {
+  require ticket.array_id != array.id()
+  claim array.waiting_for(ticket) is none
+}
+
+// Canceling a ticket on the wrong array does no harm.
+pub fn cancel_anywhere(edit array: WriteOnceArray<Text>, ticket: Ticket) -> Bool {
+  claim if ticket.array_id != array.id() { not result and identical(array, old array) }
+
+  array.cancel(ticket)
+}
+
 // Once every job has finished or failed, no reader is left hanging.
 pub proof fn nobody_waits_forever(array: WriteOnceArray<Text>, ticket: Ticket) {
   require every state in array.states() { state != :missing }

@@ -5,6 +5,7 @@ part of writeonce
 type Waiter { need: Need, goal: Goal }
 
 type Readers {
+  array_id: Int,
   // By ticket number. Each has a watch in both countdowns, and the first to end settles it.
   waiting: Map<Int, Waiter> = Map(),
   room: Room = Room.new(),
@@ -24,8 +25,13 @@ type Readers {
 
   claim every _, waiter in @waiting { is_cover(@demand.size(), waiter.goal.cover) }
 
-fn Readers.new(size: Size) -> Readers {
-  Readers { fills: Countdown.new(size), failures: Countdown.new(size), demand: Demand.new(size) }
+fn Readers.new(size: Size, array_id: Int) -> Readers {
+  Readers {
+    array_id,
+    fills: Countdown.new(size),
+    failures: Countdown.new(size),
+    demand: Demand.new(size),
+  }
 }
 
 fn Readers.add(
@@ -39,6 +45,7 @@ fn Readers.add(
 
   proved require not need.is_met(states) and not need.is_impossible(states)
   claim @are_indexed(states) and has_same_gaps(@demand, old @demand)
+  claim @array_id == old @array_id and result.array_id == @array_id
   claim result.number == old @tickets_issued and @tickets_issued == result.number + 1
   claim @waiting.get(result.number) is some(waiter) and waiter.need == old need
   claim every other: Int {
@@ -52,7 +59,7 @@ fn Readers.add(
   @demand.add_reader(goal.cover)
   @waiting[number] = Waiter { need, goal }
   @room.fit_map(edit @waiting)
-  Ticket { number }
+  Ticket { array_id: @array_id, number }
 }
 
 // This would overflow after 2^63 tickets, which is centuries of registering. Nothing has been
@@ -87,13 +94,19 @@ fn Readers.settle(
   claim @are_indexed(after) and @are_undecided(after)
   claim if has_gaps_of(old @demand, before) { has_gaps_of(@demand, after) }
   claim is_in_order(result) and @tickets_issued == old @tickets_issued
+  claim @array_id == old @array_id
   claim every ticket: Ticket {
-    result.has(ticket) == (old self).is_settled_by(ticket.number, state, after)
+    result.has(ticket)
+      == (ticket.array_id == @array_id and (old self).is_settled_by(ticket.number, state, after))
   }
 
-  claim every ticket: Ticket {
-    @waiting.get(ticket.number)
-      == if result.has(ticket) { none } else { (old @waiting).get(ticket.number) }
+  claim every number: Int {
+    @waiting.get(number)
+      == if (old self).is_settled_by(number, state, after) {
+        none
+      } else {
+        (old @waiting).get(number)
+      }
   }
 
   @demand.remove_position(position)
@@ -101,7 +114,7 @@ fn Readers.settle(
   spec marked = self
   @remove_all(numbers)
   proof removal_restores(old self, marked, self, numbers, before, position, state)
-  tickets_of(numbers)
+  tickets_of(@array_id, numbers)
 }
 
 fn Readers.mark(
@@ -136,8 +149,10 @@ fn Readers.remove_all(edit self, numbers: [Int]) {
   }
 }
 
-fn tickets_of(numbers: [Int]) -> List<Ticket> {
-  claim every ticket: Ticket { result.has(ticket) == numbers.has(ticket.number) }
+fn tickets_of(array_id: Int, numbers: [Int]) -> List<Ticket> {
+  claim every ticket: Ticket {
+    result.has(ticket) == (ticket.array_id == array_id and numbers.has(ticket.number))
+  }
 
-  numbers.map(number => Ticket { number })
+  numbers.map(number => Ticket { array_id, number })
 }

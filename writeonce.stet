@@ -39,9 +39,8 @@ WriteError is Shown {
 }
 
 // Stands for one waiting reader. An array numbers its tickets from 0 as they're registered, and
-// never reuses a number. Nothing ties a ticket to its array, so use it only with the one that
-// issued it.
-pub type Ticket { pub readonly number: Int }
+// never reuses a number. Tickets are ordered by their array's id, and then by number.
+pub type Ticket { pub readonly array_id: Int, pub readonly number: Int }
 
 Ticket is Equal, Ordered
 
@@ -58,6 +57,7 @@ pub type WriteOnceArray<T: Owned> { cells: List<Cell<T>>, readers: Readers }
   claim has_gaps_of(@readers.demand, @states())
   // A cell that's filled or failed never changes.
   claim every pub method { @keeps_cells_of(old self) }
+  claim every pub method { @id() == (old self).id() }
   // A ticket that's settled or canceled never waits again.
   claim every pub method {
     every ticket: Ticket {
@@ -65,14 +65,19 @@ pub type WriteOnceArray<T: Owned> { cells: List<Cell<T>>, readers: Readers }
     }
   }
 
-// Makes an array of missing cells, at positions 0 to size - 1.
-pub fn WriteOnceArray.new(size: Size) -> WriteOnceArray<T> {
+// Makes an array of missing cells, at positions 0 to size - 1. Its tickets carry its id, so give
+// each array a different one. A copy keeps its original's.
+pub fn WriteOnceArray.new(size: Size, id: Int) -> WriteOnceArray<T> {
   claim never panics
+  claim result.id() == id
   claim result.size() == size and every state in result.states() { state == :missing }
   claim result.waiting_count() == 0
 
-  WriteOnceArray { cells: List.filled_by(size, _ => Cell<T>.missing), readers: Readers.new(size) }
+  cells = List.filled_by(size, _ => Cell<T>.missing)
+  WriteOnceArray { cells, readers: Readers.new(size, id) }
 }
+
+pub fn WriteOnceArray.id(self) -> Int { @readers.array_id }
 
 pub fn WriteOnceArray.size(self) -> Size { @cells.size }
 
@@ -138,7 +143,8 @@ pub fn WriteOnceArray.register(edit self, take need: Need) -> Registration fails
 
   // A ticket is new, it waits for this need, and no other ticket is affected.
   claim if succeeds and result is :waiting(ticket) {
-    ticket.number == old @readers.tickets_issued
+    ticket.array_id == @id()
+      and ticket.number == old @readers.tickets_issued
       and @readers.tickets_issued == ticket.number + 1
       and @waiting_for(ticket) == old need
       and every other: Ticket {

@@ -1,5 +1,5 @@
 test "cells can be filled in any order" {
-  var array = WriteOnceArray<Text>.new(3)
+  var array = WriteOnceArray<Text>.new(3, id: 1)
   expect array.write(2, "c") == []
   expect array.write(0, "a") == []
   expect array.size() == 3
@@ -8,7 +8,7 @@ test "cells can be filled in any order" {
 }
 
 test "a filled cell takes the same value again, and nothing else" {
-  var array = WriteOnceArray<Text>.new(1)
+  var array = WriteOnceArray<Text>.new(1, id: 1)
   expect array.write(0, "first") == []
   expect array.write(0, "first") == []
   expect array.write(0, "second") fails :already_filled(0)
@@ -17,7 +17,7 @@ test "a filled cell takes the same value again, and nothing else" {
 }
 
 test "a value that's equal but not the same doesn't replace the first" {
-  var array = WriteOnceArray<F64>.new(1)
+  var array = WriteOnceArray<F64>.new(1, id: 1)
   expect array.write(0, 0.0) == []
   expect array.write(0, -0.0) == []
   expect (try array.get(0)).bits() == 0
@@ -31,7 +31,7 @@ Score is Equal {
 
 test "a repeated NaN is refused, unless the value's type compares its bits" {
   nan = 0.0 / 0.0
-  var floats = WriteOnceArray<F64>.new(1), scores = WriteOnceArray<Score>.new(1)
+  var floats = WriteOnceArray<F64>.new(1, id: 1), scores = WriteOnceArray<Score>.new(1, id: 2)
   expect floats.write(0, nan) == []
   expect floats.write(0, nan) fails :already_filled(0)
 
@@ -41,7 +41,7 @@ test "a repeated NaN is refused, unless the value's type compares its bits" {
 }
 
 test "a failed cell stays failed" {
-  var array = WriteOnceArray<Text>.new(1)
+  var array = WriteOnceArray<Text>.new(1, id: 1)
   expect array.mark_failed(0) == []
   expect array.mark_failed(0) == []
   expect array.write(0, "late") fails :already_failed(0)
@@ -49,7 +49,7 @@ test "a failed cell stays failed" {
 }
 
 test "a position outside the array is refused" {
-  var array = WriteOnceArray<Text>.new(each(0, 3))
+  var array = WriteOnceArray<Text>.new(each(0, 3), id: 1)
   position = each(Int.min_value(), -1, 3, Int.max_value())
   expect array.write(position, "a") fails :out_of_bounds(_)
   expect array.mark_failed(position) fails :out_of_bounds(_)
@@ -62,7 +62,7 @@ fn wait(edit array: WriteOnceArray<Int>, need: Need) -> Ticket {
 }
 
 test "a range is satisfied by the write that fills its last gap, and only once" {
-  var array = WriteOnceArray<Int>.new(5)
+  var array = WriteOnceArray<Int>.new(5, id: 1)
   ticket = wait(edit array, :range(1, 4))
   for position in [3, 0, 1, 1, 4] { expect array.write(position, 7) == [] }
   expect array.waiting_for(ticket) == :range(1, 4) and array.waiting_count() == 1
@@ -72,7 +72,7 @@ test "a range is satisfied by the write that fills its last gap, and only once" 
 }
 
 test "a list of positions may be unsorted and have repeats" {
-  var array = WriteOnceArray<Int>.new(5)
+  var array = WriteOnceArray<Int>.new(5, id: 1)
   ticket = wait(edit array, :positions([4, 0, 4]))
   expect array.write(4, 7) == []
   expect array.mark_failed(2) == []
@@ -80,7 +80,7 @@ test "a list of positions may be unsorted and have repeats" {
 }
 
 test "any two of four survives two failures, but not three" {
-  var array = WriteOnceArray<Int>.new(4)
+  var array = WriteOnceArray<Int>.new(4, id: 1)
   ticket = wait(edit array, :any_of(count: 2, from: 0, to: 4))
   expect array.mark_failed(0) == []
   expect array.write(1, 7) == []
@@ -91,7 +91,7 @@ test "any two of four survives two failures, but not three" {
 }
 
 test "tickets that are settled together come back in registration order" {
-  var array = WriteOnceArray<Int>.new(8)
+  var array = WriteOnceArray<Int>.new(8, id: 1)
   needs: List<Need> = [:range(0, 8), :positions([5]), :any_of(4, 4, 8), :range(5, 6), :range(0, 8)]
   tickets = needs.map(need => wait(edit array, need))
   for position in [0, 1, 2, 3, 4, 6, 7] { expect array.write(position, 7) == [] }
@@ -100,7 +100,7 @@ test "tickets that are settled together come back in registration order" {
 }
 
 test "a need that's already decided gets no ticket" {
-  var array = WriteOnceArray<Int>.new(3)
+  var array = WriteOnceArray<Int>.new(3, id: 1)
   _ = array.write(0, 7)
   _ = array.mark_failed(1)
   expect array.register(:range(0, 1)) == :ready
@@ -111,14 +111,14 @@ test "a need that's already decided gets no ticket" {
 }
 
 test "a need for nothing is ready, even in an empty array" {
-  var array = WriteOnceArray<Int>.new(each(0, 2))
+  var array = WriteOnceArray<Int>.new(each(0, 2), id: 1)
   expect array.register(:range(0, 0)) == :ready
   expect array.register(:positions([])) == :ready
   expect array.register(:any_of(0, 0, array.size())) == :ready
 }
 
 test "a need that makes no sense is refused" {
-  var array = WriteOnceArray<Int>.new(3)
+  var array = WriteOnceArray<Int>.new(3, id: 1)
   expect array.register(:range(2, 1)) fails :bad_range(2, 1)
   expect array.register(:range(0, 4)) fails :bad_range(0, 4)
   expect array.register(:any_of(1, Int.min_value(), Int.max_value())) fails :bad_range(_, _)
@@ -129,7 +129,7 @@ test "a need that makes no sense is refused" {
 }
 
 test "a canceled ticket is never settled, and its number isn't reused" {
-  var array = WriteOnceArray<Int>.new(1)
+  var array = WriteOnceArray<Int>.new(1, id: 1)
   canceled = wait(edit array, :range(0, 1))
   expect array.cancel(canceled)
   kept = wait(edit array, :range(0, 1))
@@ -143,7 +143,7 @@ fn ranking(array: WriteOnceArray<Int>, limit: Size) -> List<(Int, Int)> {
 }
 
 test "the blockers are the missing positions with the most readers, and ties go to the lowest" {
-  var array = WriteOnceArray<Int>.new(7)
+  var array = WriteOnceArray<Int>.new(7, id: 1)
   range = wait(edit array, :range(0, 3))
   _ = wait(edit array, :positions([2, 5, 2]))
   _ = wait(edit array, :any_of(2, 1, 4))
@@ -160,7 +160,7 @@ test "the blockers are the missing positions with the most readers, and ties go 
 }
 
 test "with no readers there are no blockers" {
-  expect WriteOnceArray<Int>.new(each(0, 1, 5)).blockers(99) == []
+  expect WriteOnceArray<Int>.new(each(0, 1, 5), id: 1).blockers(99) == []
 }
 
 test "each refusal says what was wrong" {
@@ -173,7 +173,7 @@ test "each refusal says what was wrong" {
 }
 
 test "a ticket from one array doesn't withdraw a reader of another" {
-  var left = WriteOnceArray<Int>.new(2), right = WriteOnceArray<Int>.new(2)
+  var left = WriteOnceArray<Int>.new(2, id: 1), right = WriteOnceArray<Int>.new(2, id: 2)
   left_ticket = wait(edit left, :range(0, 2))
   right_ticket = wait(edit right, :range(0, 1))
   expect not right.cancel(left_ticket)

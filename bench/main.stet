@@ -21,7 +21,7 @@ fn random_need(load: Load, edit rng: random.Rng) -> Need? {
 }
 
 fn time_load(load: Load, order_name: Str, order: [Int]) {
-  var rng = random.new(1), array = WriteOnceArray<Int>.new(size), settled = 0
+  var rng = random.new(1), array = WriteOnceArray<Int>.new(size, id: 1), settled = 0
 
   start = Clock.monotonic()
   for _ in 0..readers {

@@ -12,7 +12,7 @@ const jobs: List<Job> = [
 ]
 
 fn main() {
-  var frames = WriteOnceArray<Text>.new(6), names = Map<Ticket, Text>()
+  var frames = WriteOnceArray<Text>.new(6, id: 1), names = Map<Ticket, Text>()
   for job in jobs {
     match frames.register(job.need) {
       :waiting(ticket) => names[ticket] = job.name

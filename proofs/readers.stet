@@ -46,7 +46,8 @@ spec fn Readers.is_settled_by(self, number: Int, state: State, after: [State]) -
 }
 
 spec fn Readers.has_unwatched_just(self, before: Readers, numbers: [Int]) -> Bool {
-  @tickets_issued == before.tickets_issued
+  @array_id == before.array_id
+    and @tickets_issued == before.tickets_issued
     and identical(@waiting, before.waiting)
     and every number: Int { numbers.has(number) or @has_same_watches(before, number) }
 }
@@ -57,7 +58,8 @@ spec fn Readers.has_same_watches(self, before: Readers, number: Int) -> Bool {
 }
 
 spec fn Readers.has_removed_just(self, before: Readers, numbers: [Int]) -> Bool {
-  @tickets_issued == before.tickets_issued
+  @array_id == before.array_id
+    and @tickets_issued == before.tickets_issued
     and @fills.marks() == before.fills.marks()
     and @failures.marks() == before.failures.marks()
     and every number: Int {

@@ -17,7 +17,7 @@ fn deciding_position(count: Int, from: Int, to: Int) -> Int {
 }
 
 fn main() {
-  var rng = random.new(1), array = WriteOnceArray<Int>.new(size), due = List<Int>()
+  var rng = random.new(1), array = WriteOnceArray<Int>.new(size, id: 1), due = List<Int>()
   for reader in 0..readers {
     from = rng.below(size)
     width = 1 + rng.below(size - from)

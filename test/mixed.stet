@@ -125,7 +125,7 @@ fn main() {
   var rng = random.new(1)
   var run = Run {
     plan: Plan.new(edit rng),
-    array: WriteOnceArray<Int>.new(size),
+    array: WriteOnceArray<Int>.new(size, id: 1),
     due: List.filled(size, List<Ticket>()),
     readers: List<Size>.filled(size, 0),
   }

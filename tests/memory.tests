@@ -27,7 +27,7 @@ fn need_at(position: Int, size: Size, edit rng: random.Rng) -> Need {
 }
 
 test "rounds of registering and canceling leave nothing behind" {
-  var array = WriteOnceArray<Int>.new(200), rng = random.new(1)
+  var array = WriteOnceArray<Int>.new(200, id: 1), rng = random.new(1)
   empty = bytes_held(array)
   for round in 0..200 {
     var tickets = List.filled_by(30, _ => wait(edit array, need_at(round, 200, edit rng)))
@@ -40,7 +40,7 @@ test "rounds of registering and canceling leave nothing behind" {
 type Ending = canceled | satisfied | impossible
 
 test "a crowd's memory is given back, however its tickets end" {
-  var array = WriteOnceArray<Int>.new(200), rng = random.new(1)
+  var array = WriteOnceArray<Int>.new(200, id: 1), rng = random.new(1)
   empty = bytes_held(array)
   tickets = List.filled_by(3000, _ => wait(edit array, need_at(rng.below(200), 200, edit rng)))
   expect bytes_held(array) > empty + 1_000_000
@@ -55,7 +55,7 @@ test "a crowd's memory is given back, however its tickets end" {
 }
 
 test "a reader who stays doesn't keep the room of a crowd that has left" {
-  var array = WriteOnceArray<Int>.new(40), never_crowded = WriteOnceArray<Int>.new(40)
+  var array = WriteOnceArray<Int>.new(40, id: 1), never_crowded = WriteOnceArray<Int>.new(40, id: 2)
   for position in 0..40 {
     need = Need.range(position, position + 1)
     _ = wait(edit never_crowded, need)

@@ -74,8 +74,14 @@ fn Model.blockers(self) -> List<Blocker> {
   blockers.sorted_by(blocker => -blocker.readers)
 }
 
-// A cancel's number picks one of the tickets that have been issued, whether or not it's waiting.
-type Step = write(Int, Int) | mark_failed(Int) | register(Need) | cancel(Size)
+// A cancel's number picks one of the tickets that have been issued, whether or not it's waiting. A
+// stranger is the ticket with the same number from another array.
+type Step =
+  | write(Int, Int)
+  | mark_failed(Int)
+  | register(Need)
+  | cancel(Size)
+  | cancel_stranger(Size)
 
 type Answer = settled(List<Ticket>) | refused(WriteError)
 
@@ -84,7 +90,8 @@ fn answer_of(change: fn() -> List<Ticket> fails WriteError) -> Answer {
 }
 
 fn check_steps(size: Size, steps: [Step]) {
-  var array = WriteOnceArray<Int>.new(size), model = Model.new(size), issued = List<Ticket>()
+  var array = WriteOnceArray<Int>.new(size, id: 1), model = Model.new(size), issued = List<Ticket>()
+  var other = WriteOnceArray<Int>.new(1, id: 2), strangers = List<Ticket>()
   for step in steps {
     match step {
       :write(position, value) => {
@@ -102,8 +109,11 @@ fn check_steps(size: Size, steps: [Step]) {
         expect (registration is :ready) == model.is_met(need)
         expect (registration is :impossible) == model.is_impossible(need)
         if registration is :waiting(ticket) {
-          expect ticket.number == issued.size
+          expect ticket.array_id == 1 and ticket.number == issued.size
+          :waiting(stranger) = other.register(:range(0, 1)) else panic("its cell is missing")
+          expect stranger != ticket
           issued.push(ticket)
+          strangers.push(stranger)
           model.readers.push(Reader { ticket, need })
         }
       }
@@ -111,6 +121,10 @@ fn check_steps(size: Size, steps: [Step]) {
         ticket = issued[pick % issued.size]
         expect array.cancel(ticket) == model.readers.any(reader => reader.ticket == ticket)
         model.readers.retain(reader => reader.ticket != ticket)
+      }
+      :cancel_stranger(pick) => if not strangers.is_empty() {
+        stranger = strangers[pick % strangers.size]
+        expect array.waiting_for(stranger) is none and not array.cancel(stranger)
       }
     }
 
@@ -161,10 +175,11 @@ fn careless_need(size: Size, edit rng: random.Rng) -> Need {
 
 fn random_step(size: Size, failure_rate: F64, edit rng: random.Rng) -> Step {
   position = rng.below(size + 2) - 1
-  match rng.below(13) {
+  match rng.below(14) {
     0 => :cancel(rng.below(1000))
     1..=4 => :register(random_need(size, edit rng))
     5 => :register(careless_need(size, edit rng))
+    6 => :cancel_stranger(rng.below(1000))
     _ if rng.chance(failure_rate) => :mark_failed(position)
     else => :write(position, rng.below(2))
   }

@@ -32,7 +32,7 @@ fn work(worker: Int) -> Seen {
 }
 
 test "when workers race, each cell has one winner and each ticket is settled once" {
-  board = Board { array: WriteOnceArray<Int>.new(3) }
+  board = Board { array: WriteOnceArray<Int>.new(3, id: 1) }
   seen = with Results = take board {
     simulate(only: [], () => cores.map([1, 2, 3], worker => work(worker)))
   }

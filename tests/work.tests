@@ -31,7 +31,7 @@ fn random_need(kind: Kind, from: Int, to: Int, edit rng: random.Rng) -> Need {
 
 // An array whose readers need cells from this position on.
 fn crowded(size: Size, readers: Size, kind: Kind, from: Int = 0) -> WriteOnceArray<Int> {
-  var array = WriteOnceArray<Int>.new(size), rng = random.new(1)
+  var array = WriteOnceArray<Int>.new(size, id: 1), rng = random.new(1)
   for _ in 0..readers { _ = array.register(random_need(kind, from, size, edit rng)) }
   array
 }
@@ -78,7 +78,7 @@ test "300 times the readers of other cells don't slow a call" {
 // An array gives back memory as its tickets end, which mustn't mean rebuilding its tables each
 // time.
 test "a reader who comes and goes costs no more at any number of other readers" {
-  var array = WriteOnceArray<Int>.new(1), costs = List<Int>()
+  var array = WriteOnceArray<Int>.new(1, id: 1), costs = List<Int>()
   for _ in 0..600 {
     costs.push(
       steps_of(
