@@ -5,9 +5,6 @@
   readers of other cells. But when all the readers need the same cells, one write can visit them all
   and settle none: now and then for ranges, and on every write for lists. Bounding each write would
   take a new index for ranges, and no way is known for lists.
-- **Should a ticket be tied to its array?** It's only a number, so an array takes another's ticket for
-  its own: `cancel` withdraws the wrong reader, who is then never told. To refuse it, `new` would need
-  an id from its caller, or permission to draw a random one.
 
 ## Rules that must always hold
 1. A filled cell never changes, and a write of a different value to it is refused. A failure is as
@@ -23,6 +20,8 @@
    ticket. A report of blockers scans neither the cells nor the tickets.
 8. Every call ends, and no argument makes one panic partway through a change.
 9. An array's memory follows the tickets that are waiting now, and not those that have come and gone.
+10. A ticket from an array with another id never changes this array, and is never taken for one of
+    its tickets.
 
 ## Other rules
 - A need that's already met or impossible gets its answer at once, and no ticket, since no write could

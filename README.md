@@ -47,7 +47,7 @@ Positions count from 0, and a range leaves out its `to`.
 | `register(need)` | Returns `:waiting(ticket)`, or `:ready` or `:impossible` if there's nothing to wait for. It fails with a `NeedError` if the need doesn't fit the array. |
 | `write(position, value)` | Fills a cell, and returns the tickets that this satisfies. |
 | `mark_failed(position)` | Gives up on a cell, and returns the tickets that this makes impossible. |
-| `cancel(ticket)` | Withdraws a ticket. It returns false if that was no longer waiting. |
+| `cancel(ticket)` | Withdraws a ticket. It returns false if that wasn't waiting here. |
 | `blockers(limit)` | Returns the missing positions that the most tickets are waiting on, with their counts. An `:any_of` counts in every missing cell of its range. Ties go to the lower position. |
 | `get(position)`, `state(position)`, `size()` | Read the cells. A state is `:missing`, `:filled` or `:failed`. |
 | `waiting_for(ticket)`, `waiting_count()` | Say what a ticket still waits for, and how many are waiting. |
@@ -61,8 +61,10 @@ is refused. To allow that, give your type an `equals` that compares the float's 
 The array never blocks or calls back, so waking a reader is up to you. A ticket can be a Map's key.
 [tests/sharing.tests](tests/sharing.tests) shows how workers can share an array.
 
-Keep each array's tickets apart, since nothing catches a mix-up. Every array numbers its tickets from
-0, so two arrays' tickets can be equal, and canceling one on the wrong array withdraws another reader.
+Give each array its own id. Tickets are equal only if both id and number match, and they're ordered by
+id and then by number. A ticket with another id is never waiting here: `cancel` returns false and
+changes nothing, and `waiting_for` gives none. But arrays with the same id can't be told apart, and a
+copy keeps its original's id, so each of those takes the other's tickets for its own.
 
 ## Speed
 
@@ -93,6 +95,8 @@ bytes a position.
 - No ticket is settled twice, or after it's canceled. None is lost either: it waits for the same need
   until a call returns it or cancels it.
 - Tickets that are settled together come back in registration order.
+- An array keeps its id, and its tickets carry it. A ticket with another id is never waiting or
+  returned, and canceling it returns false and changes nothing.
 - `register` accepts every need that fits the array, and answers `:ready` or `:impossible` exactly when
   that's so.
 - A call that's refused changes nothing, and its error names the position, range or count at fault and
@@ -125,4 +129,4 @@ The proofs stop at these places:
 | Every answer, including `waiting_count`, agrees with a plain model that checks every waiter. | [tests/model.tests](tests/model.tests) |
 | Workers that race through a lock each get the right answers. | [tests/sharing.tests](tests/sharing.tests) |
 | A million cells work, with every kind of need, cancels, late readers and a report after each change. | [test/](test/) |
-| The wording of each error. | [writeonce.tests](writeonce.tests) |
+| How tickets compare, and the wording of each error. | [writeonce.tests](writeonce.tests) |

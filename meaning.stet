@@ -60,16 +60,19 @@ pub spec fn Need.includes(self, position: Int) -> Bool {
   }
 }
 
-// Whether a ticket has been issued, and then settled or canceled.
+// Whether a ticket has been issued here, and then settled or canceled.
 pub spec fn WriteOnceArray.is_over(self, ticket: Ticket) -> Bool {
-  ticket.number < @readers.tickets_issued and @waiting_for(ticket) is none
+  ticket.array_id == @id()
+    and ticket.number < @readers.tickets_issued
+    and @waiting_for(ticket) is none
 }
 
 // Whether any of the array's tables has an entry for a ticket.
 pub spec fn WriteOnceArray.mentions(self, ticket: Ticket) -> Bool {
-  @readers.waiting.has(ticket.number)
-    or @readers.fills.mentions(ticket.number)
-    or @readers.failures.mentions(ticket.number)
+  ticket.array_id == @id()
+    and (@readers.waiting.has(ticket.number)
+      or @readers.fills.mentions(ticket.number)
+      or @readers.failures.mentions(ticket.number))
 }
 
 // Whether these are in the order they were registered, with no repeats.

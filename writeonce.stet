@@ -94,10 +94,14 @@ pub fn WriteOnceArray.get(self, position: Int) -> read T? {
 // The number of tickets that are waiting.
 pub fn WriteOnceArray.waiting_count(self) -> Size { @readers.waiting.size }
 
-// What a ticket is waiting for, or none if it's no longer waiting.
+// What a ticket is waiting for, or none if it's no longer waiting or is another array's.
 pub fn WriteOnceArray.waiting_for(self, ticket: Ticket) -> read Need? {
+  if not @owns(ticket) { return none }
   (try @readers.waiting.get(ticket.number)).need
 }
+
+// Every array numbers its tickets from 0, so a number means nothing until this has been asked.
+fn WriteOnceArray.owns(self, ticket: Ticket) -> Bool { ticket.array_id == @id() }
 
 // The missing positions that are holding up the most readers, worst first, up to the limit. Ties go
 // to the lower position, and a position that nobody is waiting on is left out.
@@ -233,12 +237,13 @@ pub fn WriteOnceArray.mark_failed(edit self, position: Int) -> List<Ticket> fail
   @readers.settle(position, :failed, proof_only((old self).states()))
 }
 
-// Withdraws a ticket, so that it's never settled. Returns false if it was no longer waiting.
+// Withdraws a ticket, so that it's never settled. Returns false if it was no longer waiting, or
+// is another array's.
 pub fn WriteOnceArray.cancel(edit self, ticket: Ticket) -> ignorable Bool {
   claim never panics
   claim identical(@cells, old @cells)
   claim result == ((old self).waiting_for(ticket) is not none)
   claim if result { @has_ended_just(old self, [ticket]) } else { identical(self, old self) }
 
-  @readers.remove(ticket.number)
+  @owns(ticket) and @readers.remove(ticket.number)
 }

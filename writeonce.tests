@@ -176,7 +176,37 @@ test "a ticket from one array doesn't withdraw a reader of another" {
   var left = WriteOnceArray<Int>.new(2, id: 1), right = WriteOnceArray<Int>.new(2, id: 2)
   left_ticket = wait(edit left, :range(0, 2))
   right_ticket = wait(edit right, :range(0, 1))
-  expect not right.cancel(left_ticket)
+  expect left_ticket.number == 0 and right_ticket.number == 0
+  expect left_ticket.array_id == 1 and right_ticket.array_id == 2
+  expect left_ticket != right_ticket and left_ticket < right_ticket
+  expect Map.of_pairs([(left_ticket, "left"), (right_ticket, "right")]).size == 2
+
+  expect right.waiting_for(left_ticket) is none and not right.cancel(left_ticket)
+  expect right.waiting_count() == 1 and ranking(right, 99) == [(0, 1)]
   expect right.write(0, 7) == [right_ticket]
-  expect left_ticket != right_ticket
+  expect left.cancel(left_ticket)
+}
+
+test "an array and its tickets give back any id" {
+  id = each(Int.min_value(), -1, 0, Int.max_value())
+  var array = WriteOnceArray<Int>.new(1, id)
+  expect array.id() == id and wait(edit array, :range(0, 1)).array_id == id
+}
+
+test "tickets are ordered by id, and then by number" {
+  var tickets = List<Ticket>()
+  for id in [Int.min_value(), -1, 0, Int.max_value()] {
+    var array = WriteOnceArray<Int>.new(1, id)
+    for _ in 0..2 { tickets.push(wait(edit array, :range(0, 1))) }
+  }
+
+  for i in 1..tickets.size { expect tickets[i - 1] < tickets[i] }
+}
+
+test "a copy keeps its original's id, and then goes its own way" {
+  var original = WriteOnceArray<Int>.new(2, id: 7)
+  ticket = wait(edit original, :range(0, 1))
+  var twin = copy original
+  expect twin.id() == 7 and twin.cancel(ticket)
+  expect original.write(0, 7) == [ticket]
 }
