@@ -210,3 +210,29 @@ test "a copy keeps its original's id, and then goes its own way" {
   expect twin.id() == 7 and twin.cancel(ticket)
   expect original.write(0, 7) == [ticket]
 }
+
+test "ranges, lists and any-few needs are settled together, in order" {
+  var array = WriteOnceArray<Int>.new(10, id: 1)
+  a = wait(edit array, :range(2, 5))
+  b = wait(edit array, :positions([4, 2]))
+  c = wait(edit array, :range(3, 4))
+  d = wait(edit array, :any_of(3, 2, 8))
+  e = wait(edit array, :range(2, 6))
+  f = wait(edit array, :range(4, 5))
+  expect array.write(2, 7) == []
+  expect array.write(3, 7) == [c]
+  expect array.cancel(f)
+  expect array.write(4, 7) == [a, b, d]
+  expect ranking(array, 99) == [(5, 1)]
+  expect array.mark_failed(5) == [e]
+}
+
+test "an any-few reader counts once in every missing cell of its range" {
+  var array = WriteOnceArray<Int>.new(100, id: 1)
+  ten = List.filled_by(10, _ => wait(edit array, :any_of(2, 0, 90)))
+  for _ in 0..9 { _ = wait(edit array, :range(95, 96)) }
+  expect ranking(array, 3) == [(0, 10), (1, 10), (2, 10)]
+  expect array.write(0, 7) == []
+  expect array.write(1, 7) == ten
+  expect ranking(array, 99) == [(95, 9)]
+}
