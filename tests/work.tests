@@ -135,3 +135,47 @@ test "250 times the cells and 150 times the readers make a report at most 4 time
   small = costliest_report(crowded(200, min(readers, 20), kind))
   expect 0 < costliest_report(crowded(50_000, readers, kind)) <= 4 * small
 }
+
+fn wait(edit array: WriteOnceArray<Int>, need: Need) -> Ticket {
+  :waiting(ticket) = array.register(need) else panic("the need is already decided")
+  ticket
+}
+
+// Fills 1,000 cells in this order, of which only the last settles anyone. Returns the steps of the
+// costliest write before it.
+fn costliest_idle_write(needs: [Need], order: [Int]) -> Int {
+  var array = WriteOnceArray<Int>.new(1000, id: 1), most = 0
+  tickets = needs.map(need => wait(edit array, need))
+  for position in order[..999] {
+    most = max(most, steps_of(() => { expect array.write(position, 7) == [] }))
+  }
+
+  expect array.write(order[999], 7) == tickets
+  most
+}
+
+test "300 times the readers of one range don't slow a write that settles nobody" {
+  needs = List.filled(3000, Need.range(0, 1000))
+  order = List<Int>.filled_by(1000, position => position)
+  expect 0 < costliest_idle_write(needs, order) <= 4 * costliest_idle_write(needs[..10], order)
+}
+
+test "300 times the readers of different ranges don't slow a write that settles nobody" {
+  needs = List.filled_by(3000, i => Need.range(i % 50, 1000 - i / 50))
+  var order = List<Int>.filled_by(1000, position => position), rng = random.new(1)
+  order.remove(500)
+  rng.shuffle(edit order)
+  order.push(500)
+  expect 0 < costliest_idle_write(needs, order) <= 4 * costliest_idle_write(needs[..10], order)
+}
+
+fn steps_to_settle_one_among(readers: Size) -> Int {
+  var array = WriteOnceArray<Int>.new(1000, id: 1)
+  for _ in 0..readers { _ = wait(edit array, :range(0, 1000)) }
+  ticket = wait(edit array, :range(0, 1))
+  steps_of(() => { expect array.write(0, 7) == [ticket] })
+}
+
+test "300 times the readers of a longer range don't slow a write that settles one" {
+  expect 0 < steps_to_settle_one_among(3000) <= 4 * steps_to_settle_one_among(10)
+}
