@@ -179,3 +179,72 @@ fn steps_to_settle_one_among(readers: Size) -> Int {
 test "300 times the readers of a longer range don't slow a write that settles one" {
   expect 0 < steps_to_settle_one_among(3000) <= 4 * steps_to_settle_one_among(10)
 }
+
+type Shape = same | nested | same_start | same_end | sliding | scattered
+
+// The range of one reader in a crowd on 400 cells.
+fn range_in(shape: Shape, edit rng: random.Rng) -> Need {
+  shift = rng.below(200)
+  match shape {
+    :same => :range(3, 390)
+    :nested => :range(shift, 400 - shift)
+    :same_start => :range(100, 400 - shift)
+    :same_end => :range(shift, 300)
+    :sliding => :range(shift, shift + 200)
+    :scattered => :range(shift, shift + 1 + rng.below(200))
+  }
+}
+
+type Order = forward | backward | inward | outward | shuffled
+
+fn positions_in(order: Order, edit rng: random.Rng) -> List<Int> {
+  var positions = List<Int>.filled_by(400, position => position)
+  match order {
+    :forward => {}
+    :backward => positions.reverse()
+    :inward => positions.sort_by(position => -(position - 200).abs())
+    :outward => positions.sort_by(position => (position - 200).abs())
+    :shuffled => rng.shuffle(edit positions)
+  }
+
+  positions
+}
+
+data Cost { steps: Int, settled: Int }
+
+// Changes every cell, under this many readers of ranges. As many again have come and canceled, and
+// a few readers of other kinds wait among them.
+fn costs_under(
+  readers: Size,
+  shape: Shape,
+  order: Order,
+  failure_rate: F64,
+  seed: u32,
+) -> List<Cost> {
+  var array = crowded(400, 3, :any_of), rng = random.new(seed)
+  changes = positions_in(order, edit rng).map(
+    position => (position, if rng.chance(failure_rate) { Change.failure } else { Change.write })
+  )
+  tickets = List.filled_by(2 * readers, _ => wait(edit array, range_in(shape, edit rng)))
+  for ticket in tickets[..readers] { array.cancel(ticket) }
+
+  changes.map(((position, how)) => {
+    start = steps_so_far()
+    settled = change(edit array, position, how)
+    Cost { steps: steps_so_far() - start, settled }
+  })
+}
+
+fn Cost.per_ticket(self) -> Int { @steps / (1 + @settled) }
+
+test "each change pays only for the ranges that it settles" (seed: u32) {
+  set_time_limit(120s)
+  var rng = random.new(seed)
+  shape = try rng.choice(Shape.all)
+  order = try rng.choice(Order.all)
+  failure_rate = try rng.choice([0.0, 0.0, 0.01, 1.0])
+  usual = try costs_under(10, shape, order, failure_rate, seed).map(cost => cost.per_ticket()).max()
+  for cost in costs_under(1000, shape, order, failure_rate, seed) {
+    expect 0 < cost.per_ticket() <= 4 * usual
+  }
+}
