@@ -1,4 +1,4 @@
-// Gives back the room that a Map or a Set keeps after entries are removed from it.
+// Gives back the room that a Map, a Set or a List keeps after entries are removed from it.
 
 // A table this small isn't worth rebuilding.
 const small_table = 8
@@ -19,6 +19,12 @@ pub fn Room.fit_set<K: Key + Copy>(edit self, edit set: Set<K>) {
   claim set.keys() == (old set).keys()
 
   if @is_mostly_empty(set.size) { set.shrink_to_fit() }
+}
+
+pub fn Room.fit_list<T: Copy>(edit self, edit list: List<T>) {
+  claim identical(list, old list)
+
+  if @is_mostly_empty(list.size) { list.shrink_to_fit() }
 }
 
 // Shrinking moves every entry, so it waits until three have gone for each that's left. A table that
