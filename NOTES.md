@@ -1,11 +1,5 @@
 # Notes
 
-## Open questions about the spec
-- **Does "without checking every waiter" have to hold for each single write?** It holds for the
-  readers of other cells. But when all the readers need the same cells, one write can visit them all
-  and settle none: now and then for ranges, and on every write for lists. Bounding each write would
-  take a new index for ranges, and no way is known for lists.
-
 ## Rules that must always hold
 1. A filled cell never changes, and a write of a different value to it is refused. A failure is as
    final as a value, since readers may have been told that their need is impossible.
@@ -16,8 +10,12 @@
 5. A call that's refused changes nothing.
 6. The report of what's holding readers up names only missing positions, with their true counts,
    worst first.
-7. A write visits only tickets whose needs include its cell, and few of a range's writes visit its
-   ticket. A report of blockers scans neither the cells nor the tickets.
+7. Each write or failure returns its tickets without checking every waiter. In every single call, a
+   reader of a range costs nothing unless that call settles it, apart from logarithmic factors. A
+   report of blockers scans neither the cells nor the tickets. There are two exceptions:
+   - A call that adds or ends tickets may rebuild a table now and then.
+   - The bounds for lists and any-few needs are over a ticket's whole life. One write or failure may
+     visit all such readers of its own cell, but none of other cells.
 8. Every call ends, and no argument makes one panic partway through a change.
 9. An array's memory follows the tickets that are waiting now, and not those that have come and gone.
 10. A ticket from an array with another id never changes this array, and is never taken for one of

@@ -68,23 +68,26 @@ copy keeps its original's id, so each of those takes the other's tickets for its
 
 ## Speed
 
-A write costs O(log n) in an array of n cells, plus the tickets that it visits. A ticket for a range,
-or for any few cells of one, is visited O(log² n) times in its whole life, and a list once for each
-position. [index/countdown.stet](index/countdown.stet) says how. `blockers` doesn't scan the cells or
-the tickets either, so it can be called after every write.
+With n cells and m waiting tickets, a write or a failure costs O(log n), plus O(log² n + log m) for
+each range that it settles. The ranges that it doesn't settle cost it nothing. That holds for every
+single call, however the ranges overlap and whatever the order of writing. Registering or canceling a
+range also costs O(log² n + log m). [index/ranges.stet](index/ranges.stet) has that index.
 
-Readers of the same cells are visited together, so one write can visit them all and settle none. With
-100,000 readers of long ranges, a few dozen writes in a million take 10 to 80 ms. A list is visited by
-every write to its cells, so use a range for cells that are side by side.
+For the other needs, the bounds are over a ticket's whole life. An `:any_of` is visited O(log² n)
+times, and a list once for each position. [index/countdown.stet](index/countdown.stet) says how. One
+write can visit all such readers of its own cell and settle none, though it visits no readers of other
+cells. So if you need all of some cells that are side by side, use a `:range`.
 
-An array gives back a ticket's memory once that's settled or canceled. Its hash tables grow as tickets
-come, and shrink when they fall to a quarter of their peak. So now and then one call rebuilds a table,
-and the costs above are averages over many calls.
+`blockers` doesn't scan the cells or the tickets, so it can be called after every write.
+
+An array gives back a ticket's memory once that's settled or canceled. Its tables grow as tickets
+come, and shrink when they fall to a quarter of their peak. So now and then a call that adds or ends
+tickets rebuilds a table, on top of the costs above.
 
 In [bench/main.stet](bench/main.stet), filling a million cells takes under a second with no readers,
-and 1 to 9 seconds with 100,000 of them. Registering takes 2 to 11 µs. An array of Ints takes
-about 110 bytes a cell, a waiting ticket for a long range about 2 KB, and one for a list 100 to 400
-bytes a position.
+up to 2 seconds with 100,000 readers of ranges, and 2 to 9 with as many of the other kinds.
+Registering takes 1 to 11 µs. An array of Ints takes about 150 bytes a cell. A waiting ticket takes
+about 1 KB for a range, 2 KB for a long `:any_of`, and 100 to 400 bytes a position for a list.
 
 ## What's proved
 
@@ -124,7 +127,7 @@ The proofs stop at these places:
 
 | What | Where |
 |-|-|
-| A write doesn't visit the readers of other cells, and seldom visits a range's. `blockers` scans neither the cells nor the tickets. Every step is counted, as the readers and the cells grow. | [tests/work.tests](tests/work.tests) |
+| No write or failure pays for the ranges that it doesn't settle, or visits the readers of other cells. `blockers` scans neither the cells nor the tickets. Every step is counted, as the readers and the cells grow. | [tests/work.tests](tests/work.tests) |
 | The room that tickets took is given back, over many rounds and after a crowd has left. | [tests/memory.tests](tests/memory.tests) |
 | Every answer, including `waiting_count`, agrees with a plain model that checks every waiter. | [tests/model.tests](tests/model.tests) |
 | Workers that race through a lock each get the right answers. | [tests/sharing.tests](tests/sharing.tests) |

@@ -71,6 +71,7 @@ pub spec fn WriteOnceArray.is_over(self, ticket: Ticket) -> Bool {
 pub spec fn WriteOnceArray.mentions(self, ticket: Ticket) -> Bool {
   ticket.array_id == @id()
     and (@readers.waiting.has(ticket.number)
+      or @readers.ranges.mentions(ticket.number)
       or @readers.fills.mentions(ticket.number)
       or @readers.failures.mentions(ticket.number))
 }

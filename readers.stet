@@ -6,10 +6,15 @@ type Waiter { need: Need, goal: Goal }
 
 type Readers {
   array_id: Int,
-  // By ticket number. Each has a watch in both countdowns, and the first to end settles it.
+  // By ticket number.
   waiting: Map<Int, Waiter> = Map(),
   room: Room = Room.new(),
   tickets_issued: Int = 0,
+  // The readers of ranges. They stay out of the countdowns, where a change that settles none of
+  // them could visit them all, or rebuild a table that holds them.
+  ranges: Ranges,
+  runs: Runs,
+  // Any other reader has a watch in both countdowns, and the first to end settles it.
   fills: Countdown,
   failures: Countdown,
   demand: Demand,
@@ -28,6 +33,8 @@ type Readers {
 fn Readers.new(size: Size, array_id: Int) -> Readers {
   Readers {
     array_id,
+    ranges: Ranges.new(size),
+    runs: Runs.new(size),
     fills: Countdown.new(size),
     failures: Countdown.new(size),
     demand: Demand.new(size),
@@ -54,8 +61,13 @@ fn Readers.add(
 
   proof undecided_goal(self, goal, need, states)
   number = next_number(edit @tickets_issued)
-  @fills.watch(number, Target { cover: goal.cover, spare: goal.width - goal.count })
-  @failures.watch(number, Target { cover: goal.cover, spare: goal.count - 1 })
+  if need is :range(from, to) {
+    @ranges.add(number, Span { from, to })
+  } else {
+    @fills.watch(number, Target { cover: goal.cover, spare: goal.width - goal.count })
+    @failures.watch(number, Target { cover: goal.cover, spare: goal.count - 1 })
+  }
+
   @demand.add_reader(goal.cover)
   @waiting[number] = Waiter { need, goal }
   @room.fit_map(edit @waiting)
@@ -71,9 +83,13 @@ fn next_number(edit issued: Int) -> Int {
 }
 
 fn Readers.remove(edit self, number: Int) -> ignorable Bool {
+  claim result == (old @waiting).has(number) and (result or identical(self, old self))
+  claim @has_removed_just(old self, [number]) and has_same_gaps(@demand, old @demand)
+
   waiter = @waiting.swap_remove(number) else return false
   @room.fit_map(edit @waiting)
   @demand.remove_reader(waiter.goal.cover)
+  @ranges.remove(number)
   @fills.forget(number)
   @failures.forget(number)
   true
@@ -126,7 +142,7 @@ fn Readers.mark(
   spec after = before.with_item_at(position, state)
 
   proved require position < before.size and before[position] == :missing and state != :missing
-  proved require @are_indexed(before)
+  proved require @are_indexed(before) and @are_undecided(before)
   claim @has_marks_of(after) and @has_unwatched_just(old self, result)
   claim every number: Int {
     result.has(number) == (old self).is_settled_by(number, state, after)
@@ -135,7 +151,24 @@ fn Readers.mark(
   claim every j in 0..result.size, i in 0..j { result[i] < result[j] }
 
   proof counts_decide_waiters(@waiting, after)
-  if state == :filled { @fills.mark(position) } else { @failures.mark(position) }
+  counted = if state == :filled { @fills.mark(position) } else { @failures.mark(position) }
+  search: Search = if state == :filled { :within(@runs.fill(position)) } else { :around(position) }
+  proof search_decides_ranges(old self, search, before, position, state)
+  merged(counted, @ranges.take_all(search))
+}
+
+fn merged(take numbers: List<Int>, others: [Int]) -> List<Int> {
+  proved require has_no_repeats(numbers) and has_no_repeats(others)
+  proved require every number in others { not numbers.has(number) }
+  claim every number: Int {
+    result.has(number) == ((old numbers).has(number) or others.has(number))
+  }
+
+  claim every j in 0..result.size, i in 0..j { result[i] < result[j] }
+
+  numbers.extend(others)
+  numbers.sort()
+  numbers
 }
 
 fn Readers.remove_all(edit self, numbers: [Int]) {

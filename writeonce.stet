@@ -8,9 +8,11 @@ must terminate
 
 import ./index/blocks { Block, is_cover, times_held }
 import ./index/countdown { Countdown, Target }
-import ./index/counters { unmarked_count }
+import ./index/counters { has_no_repeats, unmarked_count }
 import ./index/demand { Demand }
+import ./index/ranges { Ranges, Search }
 import ./index/room { Room }
+import ./index/runs { Runs, Span }
 
 part meaning, needs, readers, proofs/needs, proofs/readers
 
@@ -245,5 +247,11 @@ pub fn WriteOnceArray.cancel(edit self, ticket: Ticket) -> ignorable Bool {
   claim result == ((old self).waiting_for(ticket) is not none)
   claim if result { @has_ended_just(old self, [ticket]) } else { identical(self, old self) }
 
-  @owns(ticket) and @readers.remove(ticket.number)
+  was_waiting = @owns(ticket) and @readers.remove(ticket.number)
+  if was_waiting {
+    // The prover can do without this, but only by a long search.
+    proof removal_keeps_index(old @readers, @readers, ticket.number, (old self).states())
+  }
+
+  was_waiting
 }

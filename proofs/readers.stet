@@ -8,12 +8,16 @@ spec fn Readers.are_indexed(self, states: [State]) -> Bool {
     and every number, waiter in @waiting {
       number < @tickets_issued
         and waiter.goal.stands_for(waiter.need, states.size)
-        and @watches_goal(number, waiter.goal)
+        and @watches(number, waiter)
     }
 }
 
 spec fn Readers.has_marks_of(self, states: [State]) -> Bool {
-  @fills.marks() == marks_of(states, :filled) and @failures.marks() == marks_of(states, :failed)
+  @fills.marks() == marks_of(states, :filled)
+    and @failures.marks() == marks_of(states, :failed)
+    and @ranges.size() == states.size
+    and @runs.size() == states.size
+    and every position, state in states { @runs.has(position) == (state == :filled) }
 }
 
 spec fn has_gaps_of(demand: Demand, states: [State]) -> Bool {
@@ -26,6 +30,17 @@ spec fn has_same_gaps(a: Demand, b: Demand) -> Bool {
     and every position in 0..a.size() { a.is_missing(position) == b.is_missing(position) }
 }
 
+spec fn Readers.watches(self, number: Int, waiter: Waiter) -> Bool {
+  if waiter.need is :range(from, to) {
+    @ranges.span(number) is some(span)
+      and span.from == from
+      and span.to == to
+      and @is_uncounted(number)
+  } else {
+    @ranges.span(number) is none and @watches_goal(number, waiter.goal)
+  }
+}
+
 spec fn Readers.watches_goal(self, number: Int, goal: Goal) -> Bool {
   @fills.target(number) is some(filled)
     and filled.cover == goal.cover
@@ -36,6 +51,10 @@ spec fn Readers.watches_goal(self, number: Int, goal: Goal) -> Bool {
 }
 
 spec fn Readers.is_unwatched(self, number: Int) -> Bool {
+  @ranges.span(number) is none and @is_uncounted(number)
+}
+
+spec fn Readers.is_uncounted(self, number: Int) -> Bool {
   @fills.target(number) is none and @failures.target(number) is none
 }
 
@@ -53,13 +72,16 @@ spec fn Readers.has_unwatched_just(self, before: Readers, numbers: [Int]) -> Boo
 }
 
 spec fn Readers.has_same_watches(self, before: Readers, number: Int) -> Bool {
-  @fills.target(number) == before.fills.target(number)
+  @ranges.span(number) == before.ranges.span(number)
+    and @fills.target(number) == before.fills.target(number)
     and @failures.target(number) == before.failures.target(number)
 }
 
 spec fn Readers.has_removed_just(self, before: Readers, numbers: [Int]) -> Bool {
   @array_id == before.array_id
     and @tickets_issued == before.tickets_issued
+    and @ranges.size() == before.ranges.size()
+    and identical(@runs, before.runs)
     and @fills.marks() == before.fills.marks()
     and @failures.marks() == before.failures.marks()
     and every number: Int {
@@ -82,6 +104,39 @@ proof fn counts_decide_waiters(waiting: Map<Int, Waiter>, states: [State]) {
   require every _, waiter in waiting { waiter.goal.stands_for(waiter.need, states.size) }
   claim every _, waiter in waiting { waiter.is_decided_by_counts(states) } by {
     goal_decides_need(waiter.goal, waiter.need, states)
+  }
+}
+
+// Whether this is the search for a cell's change to `state`, which leaves the cells as `after`.
+spec fn is_search_for(search: Search, position: Int, state: State, after: [State]) -> Bool {
+  match search {
+    :within(run) => state == :filled
+      and run.from <= position < run.to <= after.size
+      and (every each in run.from..run.to { after[each] == :filled })
+      and after.get(run.from - 1) != :filled
+      and after.get(run.to) != :filled
+    :around(failed) => state == :failed and failed == position
+  }
+}
+
+// A range that was undecided can only be decided by way of the cell that has changed.
+proof fn search_decides_ranges(
+  readers: Readers,
+  search: Search,
+  states: [State],
+  position: Int,
+  state: State,
+) {
+  spec after = states.with_item_at(position, state)
+
+  require 0 <= position < states.size, states[position] == :missing
+  require readers.are_indexed(states), readers.are_undecided(states)
+  require is_search_for(search, position, state, after)
+
+  claim every number, waiter in readers.waiting {
+    if waiter.need is :range(_, _) {
+      readers.ranges.matches(number, search) == readers.is_settled_by(number, state, after)
+    }
   }
 }
 
@@ -133,8 +188,27 @@ proof fn removal_restores(
     numbers.has(number) == start.is_settled_by(number, state, after)
   }
 
-  claim end.are_indexed(after)
+  // Taking the waiters apart from the rest keeps the search short.
+  claim end.are_indexed(after) by {
+    prove end.has_marks_of(after)
+    prove every number, waiter in end.waiting {
+      start.waiting.get(number) == waiter and end.has_same_watches(start, number)
+    }
+  }
+
   claim end.are_undecided(after) by { only_one_way(start.waiting, states, position, state) }
+}
+
+proof fn removal_keeps_index(start: Readers, end: Readers, removed: Int, states: [State]) {
+  require start.are_indexed(states), start.are_undecided(states)
+  require end.has_removed_just(start, [removed])
+  claim end.are_indexed(states) and end.are_undecided(states)
+
+  // Taking the waiters apart from the rest keeps the search short.
+  prove end.has_marks_of(states)
+  prove every number, waiter in end.waiting {
+    start.waiting.get(number) == waiter and end.has_same_watches(start, number)
+  }
 }
 
 proof fn loads_count_waiters(readers: Readers, states: [State]) {
