@@ -248,3 +248,19 @@ test "each change pays only for the ranges that it settles" (seed: u32) {
     expect 0 < cost.per_ticket() <= 4 * usual
   }
 }
+
+// Each reader needs a cell of its own and the last one. Returns the steps of the costliest write to
+// the first 3,000 cells.
+fn costliest_write_among_lists(readers: Size) -> Int {
+  var array = WriteOnceArray<Int>.new(3001, id: 1), most = 0
+  for position in 0..readers { _ = wait(edit array, :positions([position, 3000])) }
+  for position in 0..3000 {
+    most = max(most, steps_of(() => { expect array.write(position, 7) == [] }))
+  }
+
+  most
+}
+
+test "a write that settles nobody doesn't shrink the table of other cells' lists" {
+  expect 0 < costliest_write_among_lists(3000) <= 2 * costliest_write_among_lists(10)
+}
