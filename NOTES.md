@@ -15,7 +15,8 @@
    report of blockers scans neither the cells nor the tickets. There are two exceptions:
    - A call that adds or ends tickets may rebuild a table now and then.
    - The bounds for lists and any-few needs are over a ticket's whole life. One write or failure may
-     visit all such readers of its own cell, but none of other cells.
+     visit all such readers of its own cell, but none of other cells. Visiting an any-few reader
+     may rebuild a table too, though never one that holds ranges.
 8. Every call ends, and no argument makes one panic partway through a change.
 9. An array's memory follows the tickets that are waiting now, and not those that have come and gone.
 10. A ticket from an array with another id never changes this array, and is never taken for one of

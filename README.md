@@ -82,7 +82,8 @@ cells. So if you need all of some cells that are side by side, use a `:range`.
 
 An array gives back a ticket's memory once that's settled or canceled. Its tables grow as tickets
 come, and shrink when they fall to a quarter of their peak. So now and then a call that adds or ends
-tickets rebuilds a table, on top of the costs above.
+tickets rebuilds a table, on top of the costs above. So can a call that visits an `:any_of`, though
+never a table that holds ranges.
 
 In [bench/main.stet](bench/main.stet), filling a million cells takes under a second with no readers,
 up to 2 seconds with 100,000 readers of ranges, and 2 to 9 with as many of the other kinds.

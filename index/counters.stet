@@ -188,8 +188,9 @@ pub fn Counters.mark(edit self, position: Size) -> List<Int> {
     count_after_mark(@marks, position, each)
   }
 
+  // The room of the alarms that this drops is given back when someone next stops listening.
+  // Shrinking here would have a write that settles nobody pay for the readers of other cells.
   rung = count_down_from(position, edit @unmarked, edit @listeners, @subscriptions)
-  @room.fit_map(edit @listeners)
   @marks = proof_only(@marks.with_item_at(position, true))
   rung
 }
