@@ -1,11 +1,12 @@
-// Settles 100,000 long ranges in an array of a million cells, and checks when each one is settled.
-// Checking every waiter on every write would take about 10^11 steps.
+// Settles 150,000 readers of long ranges, or of any few of their cells, in an array of a million
+// cells, and checks when each one is settled. Checking every waiter on every write would take about
+// 10^11 steps.
 
 import random
 import writeonce { WriteOnceArray }
 
 const size = 1_000_000
-const readers = 100_000
+const readers = 150_000
 
 // The cells are filled in order up to here, and the rest fail in order.
 const first_failure = 700_000
@@ -21,9 +22,10 @@ fn main() {
   for reader in 0..readers {
     from = rng.below(size)
     width = 1 + rng.below(size - from)
-    count = if reader % 2 == 0 { width } else { 1 + rng.below(width) }
-    _ = array.register(:any_of(count, from, from + width))
-    due.push(deciding_position(count, from, from + width))
+    count = if reader % 3 == 0 { 1 + rng.below(width) } else { width }
+    to = from + width
+    _ = array.register(if reader % 3 == 1 { :range(from, to) } else { :any_of(count, from, to) })
+    due.push(deciding_position(count, from, to))
   }
 
   var settled = 0

@@ -249,6 +249,21 @@ test "each change pays only for the ranges that it settles" (seed: u32) {
   }
 }
 
+// The steps that it takes a reader of a range to come and go among this many. The costliest tenth
+// of the tries are left out, since a few may rebuild a table.
+fn steps_to_come_and_go(readers: Size, shape: Shape) -> Int {
+  var array = WriteOnceArray<Int>.new(400, id: 1), rng = random.new(1)
+  visitors = List.filled_by(100, _ => range_in(shape, edit rng))
+  for _ in 0..readers { _ = wait(edit array, range_in(shape, edit rng)) }
+  costs = visitors.map(need => steps_of(() => { expect array.cancel(wait(edit array, need)) }))
+  costs.sorted()[89]
+}
+
+test "300 times the readers of the same cells barely slow registering and canceling a range" {
+  shape = each(Shape.all)
+  expect 0 < steps_to_come_and_go(3000, shape) <= 4 * steps_to_come_and_go(10, shape)
+}
+
 // Each reader needs a cell of its own and the last one. Returns the steps of the costliest write to
 // the first 3,000 cells.
 fn costliest_write_among_lists(readers: Size) -> Int {
