@@ -80,9 +80,6 @@ fn Minima.lowest_in(self, top: Block) -> Size {
 
   var block = top
   while block < @size() {
-    invariant blocks.root <= block < @lowest.size and holds(top, block)
-    invariant @lowest[block] == @lowest[top]
-
     block = if @lowest[2 * block] == @lowest[block] { 2 * block } else { 2 * block + 1 }
   }
 

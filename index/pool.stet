@@ -85,6 +85,7 @@ fn update_from(start: Int, keys: Map<Int, Size>, edit lowest: List<Entry>, stale
 
   var place = start
   while place >= 0 {
+    // Updating a place can only put its parent out of date.
     invariant is_current_except(keys, lowest, place, stale)
 
     own = Entry { id: keys.key_at(place), key: keys.value_at(place) }

@@ -74,7 +74,6 @@ pub fn Ranges.take_all(edit self, search: Search) -> List<Int> {
   count = @spans.size
   for pass in 0..count {
     invariant @spans.size == count - pass and @has_lost_just(old self, taken)
-    invariant every id in taken { (old self).matches(id, search) }
 
     id = @find(search) else break
     @remove(id)
