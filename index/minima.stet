@@ -78,8 +78,9 @@ fn Minima.lowest_in(self, top: Block) -> Size {
   proved require blocks.root <= top < @lowest.size
   claim result < @size() and holds(top, @size() + result) and @at(result) == @lowest[top]
 
+  // The lower bound always holds. It lets an importer see that the loop ends, without the claims.
   var block = top
-  while block < @size() {
+  while blocks.root <= block < @size() {
     block = if @lowest[2 * block] == @lowest[block] { 2 * block } else { 2 * block + 1 }
   }
 
