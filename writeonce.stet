@@ -160,7 +160,7 @@ pub fn WriteOnceArray.register(edit self, take need: Need) -> Registration fails
 
   goal = need.goal(@cells.size)
   proof goal_decides_need(goal, need, @states())
-  if goal.width - @readers.fills.unmarked_in(goal.cover) >= goal.count { return :ready }
+  if @readers.fills.unmarked_in(goal.cover) <= goal.width - goal.count { return :ready }
   if @readers.failures.unmarked_in(goal.cover) < goal.count { return :impossible }
   :waiting(@readers.add(need, goal, proof_only(@states())))
 }
