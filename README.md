@@ -86,7 +86,7 @@ tickets rebuilds a table, on top of the costs above. So can a call that visits a
 never a table that holds ranges.
 
 In [bench/main.stet](bench/main.stet), filling a million cells takes under a second with no readers,
-up to 2 seconds with 100,000 readers of ranges, and 2 to 9 with as many of the other kinds.
+up to 2 seconds with 100,000 readers of ranges, and 1 to 9 with as many of the other kinds.
 Registering takes 1 to 11 µs. An array of Ints takes about 150 bytes a cell. A waiting ticket takes
 about 1 KB for a range, 2 KB for a long `:any_of`, and 100 to 400 bytes a position for a list.
 
