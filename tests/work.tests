@@ -237,16 +237,29 @@ fn costs_under(
 
 fn Cost.per_ticket(self) -> Int { @steps / (1 + @settled) }
 
+fn check_each_change(seed: u32) {
+  var rng = random.new(seed)
+  shape = Shape.all[rng.below(Shape.all.size)]
+  order = Order.all[rng.below(Order.all.size)]
+  failure_rate = [0.0, 0.0, 0.01, 1.0][rng.below(4)]
+  few = costs_under(10, shape, order, failure_rate, seed)
+  usual = few.map(cost => cost.per_ticket()).max() else panic("some calls were made")
+  many = costs_under(1000, shape, order, failure_rate, seed)
+  expect many.all(cost => cost.per_ticket() > 0)
+
+  // A call that ends tickets may rebuild a table. Only the first shrinking of the waiters' table
+  // and of the ranges' is large enough to show.
+  costly = many.filter(cost => cost.per_ticket() > 4 * usual)
+  expect costly.size <= 2 and costly.all(cost => cost.settled > 0)
+}
+
 test "each change pays only for the ranges that it settles" (seed: u32) {
   set_time_limit(120s)
-  var rng = random.new(seed)
-  shape = try rng.choice(Shape.all)
-  order = try rng.choice(Order.all)
-  failure_rate = try rng.choice([0.0, 0.0, 0.01, 1.0])
-  usual = try costs_under(10, shape, order, failure_rate, seed).map(cost => cost.per_ticket()).max()
-  for cost in costs_under(1000, shape, order, failure_rate, seed) {
-    expect 0 < cost.per_ticket() <= 4 * usual
-  }
+  check_each_change(seed)
+}
+
+test "a write that settles one range may be the one that shrinks the tables" {
+  check_each_change(1_810_314_258)
 }
 
 // The steps that it takes a reader of a range to come and go among this many. The costliest tenth
