@@ -2,7 +2,8 @@
 
 ## Rules that must always hold
 1. A filled cell never changes, and a write of a different value to it is refused. A failure is as
-   final as a value, since readers may have been told that their need is impossible.
+   final as a value, since readers may have been told that their need is impossible, and it keeps
+   its first reason.
 2. A reader is told by the very write that completes their ticket, or the very failure that makes it
    impossible: never sooner, and never later.
 3. No ticket is settled twice.
@@ -21,6 +22,15 @@
 9. An array's memory follows the tickets that are waiting now, and not those that have come and gone.
 10. A ticket from an array with another id never changes this array, and is never taken for one of
     its tickets.
+11. Once a need is met or impossible, its explanation never changes, whatever is called afterward.
+12. When a write or failure settles a ticket, the explanation of that ticket's need ends with that
+    very cell.
+13. Progress gives the true counts and the lowest missing positions. Asking for progress or for an
+    explanation changes nothing.
+14. Neither of those questions scans the cells or the tickets. For a range or any few, the work is
+    logarithmic, plus as much for each position returned. A list may also cost that much for each
+    position in it.
+15. An array of whole numbers takes under 200 bytes a cell, apart from reasons.
 
 ## Other rules
 - A need that's already met or impossible gets its answer at once, and no ticket, since no write could
@@ -35,4 +45,7 @@
   of them brings that reader nearer.
 - A second write is compared by `==`, and the first value is the one kept. So -0.0 after 0.0 is accepted,
   and changes nothing.
-- The array doesn't remember how a ticket ended. To ask again, register the same need.
+- The array doesn't remember how a ticket ended. To ask again, ask for the explanation of its need.
+- A cell's place in an explanation comes from the call that changed it. Repeated and refused calls
+  don't count, and neither does when or whether the need was registered. A copy keeps the order and
+  the reasons.
