@@ -19,12 +19,14 @@ part meaning, needs, readers, proofs/needs, proofs/readers
 // A cell starts out missing, and can change once.
 pub type State = missing | filled | failed
 
-type Cell<T: Owned> = missing | filled(T) | failed
+// A reason is boxed, since a Text here would double the size of every cell of Ints. The empty one
+// has a case of its own, so that it takes no memory.
+type Cell<T: Owned> = missing | filled(T) | failed | failed_for(Box<Text>)
 
 table Cell.state(self) -> State {
-  :missing   => :missing
-  :filled(_) => :filled
-  :failed    => :failed
+  :missing                  => :missing
+  :filled(_)                => :filled
+  :failed or :failed_for(_) => :failed
 }
 
 // Why a cell can't be changed. Each case holds the position.
@@ -91,6 +93,17 @@ pub fn WriteOnceArray.get(self, position: Int) -> read T? {
   claim (result is not none) == (@state(position) == :filled)
 
   if @cells.get(position) is some(:filled(value)) { value } else { none }
+}
+
+// Returns a failed cell's reason without copying it, or none for any other position.
+pub fn WriteOnceArray.reason(self, position: Int) -> Str? {
+  claim (result is not none) == (@state(position) == :failed)
+
+  match try @cells.get(position) {
+    :missing | :filled(_) => none
+    :failed => ""
+    :failed_for(reason) => reason.value
+  }
 }
 
 // The number of tickets that are waiting.
@@ -197,7 +210,7 @@ pub fn WriteOnceArray.write<T: Owned + Equal>(
 
   match @cells.get(position) {
     none => fail :out_of_bounds(position)
-    some(:failed) => fail :already_failed(position)
+    some(:failed | :failed_for(_)) => fail :already_failed(position)
     some(:filled(held)) => if held == value { return [] } else { fail :already_filled(position) }
     some(:missing) => {}
   }
@@ -207,13 +220,14 @@ pub fn WriteOnceArray.write<T: Owned + Equal>(
 }
 
 // Records that a cell will never be filled, and returns the tickets that this makes impossible, in
-// the order they were registered. Marking it again does nothing.
-pub fn WriteOnceArray.mark_failed(edit self, position: Int) -> List<Ticket> fails WriteError {
+// the order they were registered. Marking it again does nothing, even with another reason.
+pub fn WriteOnceArray.mark_failed(edit self, position: Int, reason: Str = "") -> List<Ticket>
+    fails WriteError {
   claim never panics
   claim succeeds == ((old self).state(position) is some(:missing | :failed))
   claim if fails error { error.describes(position, @state(position)) }
   claim if (old self).state(position) == :missing {
-    @states() == (old self).states().with_item_at(position, :failed)
+    @reason(position) == reason and @states() == (old self).states().with_item_at(position, :failed)
   } else {
     identical(self, old self)
   }
@@ -235,7 +249,7 @@ pub fn WriteOnceArray.mark_failed(edit self, position: Int) -> List<Ticket> fail
     some(:missing) => {}
   }
 
-  @cells[position] = :failed
+  @cells[position] = if reason.is_empty() { :failed } else { :failed_for(Box.of(copy reason)) }
   @readers.settle(position, :failed, proof_only((old self).states()))
 }
 

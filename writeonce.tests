@@ -48,6 +48,27 @@ test "a failed cell stays failed" {
   expect array.state(0) == :failed and array.get(0) is none
 }
 
+test "a failed cell keeps its first reason, even an empty one" {
+  var array = WriteOnceArray<Text>.new(2, id: 1)
+  reason = each("disk full", "", " ", "nö\nway")
+  expect array.mark_failed(0, reason) == [] and array.mark_failed(1) == []
+  for position in 0..2 {
+    expect array.mark_failed(position, "timeout") == [] and array.mark_failed(position) == []
+    expect array.write(position, "late") fails :already_failed(_)
+  }
+
+  expect array.reason(0) == reason and array.reason(1) == ""
+}
+
+test "only a failed cell has a reason" {
+  var array = WriteOnceArray<Text>.new(2, id: 1)
+  _ = array.write(1, "a")
+  expect array.mark_failed(1, "late") fails :already_filled(1)
+  for position in [Int.min_value(), -1, 0, 1, 2, Int.max_value()] {
+    expect array.reason(position) is none
+  }
+}
+
 test "a position outside the array is refused" {
   var array = WriteOnceArray<Text>.new(each(0, 3), id: 1)
   position = each(Int.min_value(), -1, 3, Int.max_value())

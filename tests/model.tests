@@ -7,7 +7,12 @@ import writeonce { Blocker, Need, NeedError, State, Ticket, WriteError, WriteOnc
 data Reader { ticket: Ticket, need: Need }
 
 // The readers are in the order they registered.
-type Model { states: List<State>, values: List<Int?>, readers: List<Reader> = [] }
+type Model {
+  states: List<State>,
+  values: List<Int?>,
+  reasons: Map<Int, Text> = Map(),
+  readers: List<Reader> = [],
+}
 
 fn Model.new(size: Size) -> Model {
   Model { states: List.filled(size, State.missing), values: List<Int?>.filled(size, none) }
@@ -45,11 +50,13 @@ fn Model.is_impossible(self, need: Need) -> Bool {
 }
 
 // Sets a cell to a value, or to failed if there's none, and returns the tickets that this settles.
-fn Model.set(edit self, position: Int, value: Int?) -> List<Ticket> fails WriteError {
+fn Model.set(edit self, position: Int, value: Int?, reason: Str = "") -> List<Ticket>
+    fails WriteError {
   state = @states.get(position) else fail :out_of_bounds(position)
   if state == :filled and value != @values[position] { fail :already_filled(position) }
   if state == :failed and value is not none { fail :already_failed(position) }
 
+  if state == :missing and value is none { @reasons[position] = reason }
   @states[position] = if value is none { :failed } else { :filled }
   @values[position] = value
   settled = @readers.filter(reader => @is_met(reader.need) or @is_impossible(reader.need))
@@ -78,7 +85,7 @@ fn Model.blockers(self) -> List<Blocker> {
 // stranger is the ticket with the same number from another array.
 type Step =
   | write(Int, Int)
-  | mark_failed(Int)
+  | mark_failed(Int, Text)
   | register(Need)
   | cancel(Size)
   | cancel_stranger(Size)
@@ -98,9 +105,9 @@ fn check_steps(size: Size, steps: [Step]) {
         expected = answer_of(() => model.set(position, value))
         expect answer_of(() => array.write(position, value)) == expected
       }
-      :mark_failed(position) => {
-        expected = answer_of(() => model.set(position, none))
-        expect answer_of(() => array.mark_failed(position)) == expected
+      :mark_failed(position, reason) => {
+        expected = answer_of(() => model.set(position, none, reason))
+        expect answer_of(() => array.mark_failed(position, reason)) == expected
       }
       :register(need) => if model.mistake_in(need) is some(mistake) {
         expect array.register(need) fails error and error == mistake
@@ -135,6 +142,7 @@ fn check_steps(size: Size, steps: [Step]) {
 fn check_same(array: WriteOnceArray<Int>, model: Model) {
   for position, state in model.states {
     expect array.state(position) == state and array.get(position) == model.values[position]
+    expect array.reason(position) == model.reasons.get(position)
   }
 
   expect array.waiting_count() == model.readers.size
@@ -180,7 +188,7 @@ fn random_step(size: Size, failure_rate: F64, edit rng: random.Rng) -> Step {
     1..=4 => :register(random_need(size, edit rng))
     5 => :register(careless_need(size, edit rng))
     6 => :cancel_stranger(rng.below(1000))
-    _ if rng.chance(failure_rate) => :mark_failed(position)
+    _ if rng.chance(failure_rate) => :mark_failed(position, "!".repeat(rng.below(4)))
     else => :write(position, rng.below(2))
   }
 }
@@ -231,7 +239,7 @@ test "every need on four cells agrees with the model, in every order of writes a
   var steps = copy registrations, missing: List<Int> = [0, 1, 2, 3]
   while not missing.is_empty() {
     position = missing.remove(each(0..missing.size))
-    steps.push(each(Step.write(position, 7), Step.mark_failed(position)))
+    steps.push(each(Step.write(position, 7), Step.mark_failed(position, "lost {position}")))
     steps.extend(registrations)
   }
 
