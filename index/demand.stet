@@ -1,4 +1,4 @@
-// Ranks the missing positions by how many readers are waiting on them.
+// Ranks the missing positions by how many readers are waiting on them, and lists those in a range.
 //
 // A reader is counted only in the blocks of its cover, so a position's readers are the sum of the
 // counts on the way from its leaf to the root.
@@ -92,6 +92,32 @@ pub fn Demand.remove_position(edit self, position: Size) {
   leaf = blocks.leaf(@size(), position)
   @worst[leaf] = none
   update_above(@readers, edit @worst, leaf)
+}
+
+// The missing positions in from..to, lowest first, up to the limit. Each takes O(log n) steps, and
+// so does finding that there are no more.
+pub fn Demand.missing_in(self, from: Size, to: Size, limit: Size) -> List<Int> {
+  proved require from <= to <= @size()
+
+  // The block holds `width` positions from `start` on. It narrows toward a missing position, and
+  // widens again as it moves along.
+  var found = List<Int>(), start = from, block = blocks.leaf(@size(), from), width = 1
+  while start < to and found.size < limit {
+    while width > 1 and (start + width > to or @worst[block] is not none) {
+      block *= 2
+      width /= 2
+    }
+
+    if @worst[block] is not none { found.push(start) }
+    start += width
+    block += 1
+    if block % 2 == 0 {
+      block /= 2
+      width *= 2
+    }
+  }
+
+  found
 }
 
 // A block that the ranking has yet to open. Its `worst` includes the readers above it.
