@@ -14,7 +14,7 @@ import ./index/ranges { Ranges, Search }
 import ./index/room { Room }
 import ./index/runs { Runs, Span }
 
-part meaning, needs, readers, proofs/needs, proofs/readers
+part meaning, needs, questions, readers, proofs/needs, proofs/readers
 
 // A cell starts out missing, and can change once.
 pub type State = missing | filled | failed

@@ -2,7 +2,7 @@
 // written from the spec, and calls none of the package's code.
 
 import random
-import writeonce { Blocker, Need, NeedError, State, Ticket, WriteError, WriteOnceArray }
+import writeonce { Blocker, Need, NeedError, Progress, State, Ticket, WriteError, WriteOnceArray }
 
 data Reader { ticket: Ticket, need: Need }
 
@@ -81,6 +81,22 @@ fn Model.blockers(self) -> List<Blocker> {
   blockers.sorted_by(blocker => -blocker.readers)
 }
 
+fn Model.progress(self, need: Need, limit: Size) -> Progress {
+  cells = List<Int>
+    .filled_by(@states.size, position => position)
+    .filter(position => mentions(need, position))
+  filled = cells.count(position => @states[position] == :filled)
+  missing = cells.filter(position => @states[position] == :missing)
+  wanted = if need is :any_of(count, _, _) { count } else { cells.size }
+  Progress {
+    filled,
+    failed: cells.count(position => @states[position] == :failed),
+    missing: missing.size,
+    more_needed: max(wanted - filled, 0),
+    missing_positions: missing.first_items(limit),
+  }
+}
+
 // A cancel's number picks one of the tickets that have been issued, whether or not it's waiting. A
 // stranger is the ticket with the same number from another array.
 type Step =
@@ -111,7 +127,9 @@ fn check_steps(size: Size, steps: [Step]) {
       }
       :register(need) => if model.mistake_in(need) is some(mistake) {
         expect array.register(need) fails error and error == mistake
+        expect array.progress(need, 1) fails same and same == mistake
       } else {
+        check_questions(array, model, need)
         registration = array.register(need)
         expect (registration is :ready) == model.is_met(need)
         expect (registration is :impossible) == model.is_impossible(need)
@@ -136,6 +154,12 @@ fn check_steps(size: Size, steps: [Step]) {
     }
 
     check_same(array, model)
+  }
+}
+
+fn check_questions(array: WriteOnceArray<Int>, model: Model, need: Need) {
+  for limit in [0, 2, model.states.size] {
+    expect array.progress(need, limit) == model.progress(need, limit)
   }
 }
 
