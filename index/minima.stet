@@ -1,5 +1,5 @@
-// Keeps a number for each position, and finds one that's within a limit in any range, in O(log n)
-// steps.
+// Keeps a number for each position, and finds the lowest in any range, or one that's within a
+// limit, in O(log n) steps.
 
 must not panic
 
@@ -21,6 +21,12 @@ pub fn Minima.new(size: Size) -> Minima {
 }
 
 pub fn Minima.size(self) -> Size { @lowest.size / 2 }
+
+pub fn Minima.get(self, position: Size) -> Int {
+  proved require position < @size()
+
+  @lowest[blocks.leaf(@size(), position)]
+}
 
 pub fn Minima.set(edit self, position: Size, number: Int) {
   proved require position < @size()
@@ -71,6 +77,14 @@ pub fn Minima.find(self, from: Size, to: Size, limit: Size) -> Size? {
   position = @lowest_in(try cover.first_where(block => @lowest[block] <= limit))
   prove blocks.times_held(cover, @size() + position) > 0
   position
+}
+
+// A position in from..to that has the lowest number, or none if they're all unset.
+pub fn Minima.find_lowest(self, from: Size, to: Size) -> Size? {
+  proved require from <= to <= @size()
+
+  top = try blocks.of_range(@size(), from, to).min_by(block => @lowest[block])
+  if @lowest[top] == unset { none } else { @lowest_in(top) }
 }
 
 // A position in this block that has the block's lowest number.
