@@ -39,3 +39,37 @@ fn WriteOnceArray.lowest_missing(self, need: Need, limit: Size) -> List<Int> {
     }
   }
 }
+
+pub data Failure { position: Int, reason: Text }
+
+// Which cells decided a need. Once it's met or impossible, this never changes.
+pub type Explanation =
+  // Registering the need would give a ticket.
+  | undecided
+  // The first of its cells to be filled, as many as it needs, in the order they were filled.
+  | met(List<Int>)
+  // Its failures in the order they happened, up to and including the one that left too few cells.
+  | impossible(List<Failure>)
+
+// Says which cells decided a need. It refuses just the needs that `register` does.
+pub fn WriteOnceArray.explain(self, need: Need) -> Explanation fails NeedError {
+  goal = need.goal(@size())
+  spare = goal.width - goal.count
+  if @readers.fills.unmarked_in(goal.cover) <= spare {
+    return :met(earliest(@fills, need, goal.count))
+  }
+
+  if @readers.failures.unmarked_in(goal.cover) >= goal.count { return :undecided }
+  :impossible(earliest(@failures, need, spare + 1).map(position => @failure_at(position)))
+}
+
+fn earliest(timeline: Timeline, need: Need, limit: Size) -> List<Int> {
+  match need {
+    :range(from, to) | :any_of(_, from, to) => timeline.earliest_in(from, to, limit)
+    :positions(positions) => timeline.earliest_of(positions, limit)
+  }
+}
+
+fn WriteOnceArray.failure_at(self, position: Int) -> Failure {
+  Failure { position, reason: @reason(position) else never }
+}

@@ -13,6 +13,7 @@ import ./index/demand { Demand }
 import ./index/ranges { Ranges, Search }
 import ./index/room { Room }
 import ./index/runs { Runs, Span }
+import ./index/timeline { Timeline }
 
 part meaning, needs, questions, readers, proofs/needs, proofs/readers
 
@@ -54,7 +55,13 @@ pub type Registration = ready | impossible | waiting(Ticket)
 // A missing `position`, and the number of `readers` whose tickets include it.
 pub type Blocker = demand.Blocker
 
-pub type WriteOnceArray<T: Owned> { cells: List<Cell<T>>, readers: Readers }
+pub type WriteOnceArray<T: Owned> {
+  cells: List<Cell<T>>,
+  readers: Readers,
+  // The order in which the cells were filled, and in which they failed.
+  fills: Timeline,
+  failures: Timeline,
+}
   // Nobody is left waiting for a need that's met or impossible.
   claim @readers.are_undecided(@states())
   claim @readers.are_indexed(@states())
@@ -77,8 +84,12 @@ pub fn WriteOnceArray.new(size: Size, id: Int) -> WriteOnceArray<T> {
   claim result.size() == size and every state in result.states() { state == :missing }
   claim result.waiting_count() == 0
 
-  cells = List.filled_by(size, _ => Cell<T>.missing)
-  WriteOnceArray { cells, readers: Readers.new(size, id) }
+  WriteOnceArray {
+    cells: List.filled_by(size, _ => Cell<T>.missing),
+    readers: Readers.new(size, id),
+    fills: Timeline.new(size),
+    failures: Timeline.new(size),
+  }
 }
 
 pub fn WriteOnceArray.id(self) -> Int { @readers.array_id }
@@ -216,6 +227,7 @@ pub fn WriteOnceArray.write<T: Owned + Equal>(
   }
 
   @cells[position] = :filled(value)
+  @fills.record(position)
   @readers.settle(position, :filled, proof_only((old self).states()))
 }
 
@@ -250,6 +262,7 @@ pub fn WriteOnceArray.mark_failed(edit self, position: Int, reason: Str = "") ->
   }
 
   @cells[position] = if reason.is_empty() { :failed } else { :failed_for(Box.of(copy reason)) }
+  @failures.record(position)
   @readers.settle(position, :failed, proof_only((old self).states()))
 }
 

@@ -2,7 +2,10 @@
 // written from the spec, and calls none of the package's code.
 
 import random
-import writeonce { Blocker, Need, NeedError, Progress, State, Ticket, WriteError, WriteOnceArray }
+import writeonce {
+  Blocker, Explanation, Failure, Need, NeedError, Progress, State, Ticket, WriteError,
+  WriteOnceArray,
+}
 
 data Reader { ticket: Ticket, need: Need }
 
@@ -11,6 +14,8 @@ type Model {
   states: List<State>,
   values: List<Int?>,
   reasons: Map<Int, Text> = Map(),
+  // The positions that have been filled or have failed, in the order of those calls.
+  changes: List<Int> = [],
   readers: List<Reader> = [],
 }
 
@@ -56,6 +61,7 @@ fn Model.set(edit self, position: Int, value: Int?, reason: Str = "") -> List<Ti
   if state == :filled and value != @values[position] { fail :already_filled(position) }
   if state == :failed and value is not none { fail :already_failed(position) }
 
+  if state == :missing { @changes.push(position) }
   if state == :missing and value is none { @reasons[position] = reason }
   @states[position] = if value is none { :failed } else { :filled }
   @values[position] = value
@@ -97,6 +103,22 @@ fn Model.progress(self, need: Need, limit: Size) -> Progress {
   }
 }
 
+// Replays the changes on an empty array, and stops as soon as they've decided the need.
+fn Model.explain(self, need: Need) -> Explanation {
+  var replay = Model.new(@states.size), filled = List<Int>(), failures = List<Failure>()
+  for position in @changes.filter(position => mentions(need, position)) {
+    if replay.is_met(need) or replay.is_impossible(need) { break }
+    replay.states[position] = @states[position]
+    match @reasons.get(position) {
+      some(reason) => failures.push(Failure { position, reason })
+      none => filled.push(position)
+    }
+  }
+
+  if replay.is_met(need) { return :met(filled) }
+  if replay.is_impossible(need) { :impossible(failures) } else { :undecided }
+}
+
 // A cancel's number picks one of the tickets that have been issued, whether or not it's waiting. A
 // stranger is the ticket with the same number from another array.
 type Step =
@@ -128,6 +150,7 @@ fn check_steps(size: Size, steps: [Step]) {
       :register(need) => if model.mistake_in(need) is some(mistake) {
         expect array.register(need) fails error and error == mistake
         expect array.progress(need, 1) fails same and same == mistake
+        expect array.explain(need) fails again and again == mistake
       } else {
         check_questions(array, model, need)
         registration = array.register(need)
@@ -158,6 +181,7 @@ fn check_steps(size: Size, steps: [Step]) {
 }
 
 fn check_questions(array: WriteOnceArray<Int>, model: Model, need: Need) {
+  expect array.explain(need) == model.explain(need)
   for limit in [0, 2, model.states.size] {
     expect array.progress(need, limit) == model.progress(need, limit)
   }
