@@ -66,3 +66,15 @@ test "a reader who stays doesn't keep the room of a crowd that has left" {
 
   expect bytes_held(array) <= 2 * bytes_held(never_crowded)
 }
+
+test "an array of whole numbers takes under 200 bytes a cell, whatever happens to its cells" {
+  var array = WriteOnceArray<Int>.new(1025, id: 1)
+  expect bytes_held(array) < 200 * array.size()
+
+  is_failure = each(false, true)
+  for position in 0..array.size() {
+    _ = if is_failure { array.mark_failed(position) } else { array.write(position, 7) }
+  }
+
+  expect bytes_held(array) < 200 * array.size()
+}

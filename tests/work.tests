@@ -3,7 +3,7 @@
 
 import random
 import runtime
-import writeonce { Need, Ticket, WriteOnceArray }
+import writeonce { Failure, Need, Progress, Ticket, WriteOnceArray }
 
 fn steps_so_far() -> Int {
   runtime.read(:test_steps) else panic("a test counts its steps")
@@ -291,4 +291,85 @@ fn costliest_write_among_lists(readers: Size) -> Int {
 
 test "a write that settles nobody doesn't shrink the table of other cells' lists" {
   expect 0 < costliest_write_among_lists(3000) <= 2 * costliest_write_among_lists(10)
+}
+
+// The steps of three questions about an array that was filled backward, but for three cells.
+fn steps_to_ask(size: Size, readers: Size) -> List<Int> {
+  var array = WriteOnceArray<Int>.new(size, id: 1), costs = List<Int>()
+  whole = Need.range(0, size)
+  for _ in 0..readers { _ = wait(edit array, whole) }
+  for position in reverse 0..size {
+    if position is not 100..=102 { _ = array.write(position, 7) }
+  }
+
+  costs.push(steps_of(() => {
+    expect array.explain(:any_of(3, 0, size)) == :met([size - 1, size - 2, size - 3])
+  }))
+
+  progress = Progress {
+    filled: size - 3,
+    failed: 0,
+    missing: 3,
+    more_needed: 3,
+    missing_positions: [100, 101, 102],
+  }
+
+  costs.push(steps_of(() => { expect array.progress(whole, limit: 5) == progress }))
+
+  for position in [102, 100] { _ = array.mark_failed(position) }
+  costs.push(steps_of(() => {
+    expect array.explain(whole) == :impossible([Failure { position: 102, reason: "" }])
+  }))
+
+  costs
+}
+
+test "250 times the cells and 150 times the readers make a question at most 6 times as costly" {
+  small = steps_to_ask(200, 20)
+  for question, steps in steps_to_ask(50_000, 3000) { expect 0 < steps <= 6 * small[question] }
+}
+
+// The most steps that a question takes for each position that it returns, and one more. A third of
+// the cells are in each state, and they changed in a shuffled order.
+fn steps_per_position(size: Size) -> Int {
+  var array = WriteOnceArray<Int>.new(size, id: 1), rng = random.new(1), most = 0
+  var order = List<Int>.filled_by(size, position => position)
+  rng.shuffle(edit order)
+  for turn, position in order[..size * 2 / 3] {
+    _ = change(edit array, position, Change.all[turn % 2])
+  }
+
+  for count in [0, 1, 20, size / 5] {
+    met = Need.any_of(count, 1, size - 1)
+    impossible = Need.any_of(size - 2 - count, 1, size - 1)
+    listed = Need.positions(order.last_items(count) + order.first_items(count))
+    costs = [
+      steps_of(() => { expect array.explain(met) is :met(_) }),
+      steps_of(() => { expect array.explain(impossible) is :impossible(_) }),
+      steps_of(() => _ = array.progress(met, limit: count)),
+      steps_of(() => _ = array.explain(listed)),
+      steps_of(() => _ = array.progress(listed, limit: size)),
+    ]
+    for cost in costs { most = max(most, cost / (count + 1)) }
+  }
+
+  most
+}
+
+// log n doubles, where log² n would grow by 4.
+test "100 times the cells make each position that a question returns at most 3 times as costly" {
+  expect 0 < steps_per_position(20_000) <= 3 * steps_per_position(200)
+}
+
+fn costliest_failure_with_a_reason(size: Size) -> Int {
+  var array = WriteOnceArray<Int>.new(size, id: 1), most = 0
+  for position in 0..size {
+    most = max(most, steps_of(() => _ = array.mark_failed(position, "disk full")))
+  }
+
+  most
+}
+
+test "no failure pays for the reasons of those before it" {
+  expect 0 < costliest_failure_with_a_reason(10_000) <= 3 * costliest_failure_with_a_reason(100)
 }
