@@ -11,13 +11,23 @@ const jobs: List<Job> = [
   Job { name: "full clip", need: :range(0, 6) },
 ]
 
+fn report(job: Job, frames: WriteOnceArray<Text>) {
+  match frames.explain(job.need) {
+    :undecided => Console.print("  {job.name} is still waiting")
+    :met(positions) => Console.print("  {job.name} can start, with frames {positions}")
+    :impossible(failures) => {
+      causes = failures.map(failure => "frame {failure.position} failed: {failure.reason}")
+      Console.print("  {job.name} can never start, since {causes.join(", and ")}")
+    }
+  }
+}
+
 fn main() {
-  var frames = WriteOnceArray<Text>.new(6, id: 1), names = Map<Ticket, Text>()
+  var frames = WriteOnceArray<Text>.new(6, id: 1), waiting = Map<Ticket, Job>()
   for job in jobs {
     match frames.register(job.need) {
-      :waiting(ticket) => names[ticket] = job.name
-      :ready => Console.print("{job.name} can start at once")
-      :impossible => Console.print("{job.name} can never start")
+      :waiting(ticket) => waiting[ticket] = job
+      :ready | :impossible => report(job, frames)
     }
   }
 
@@ -26,13 +36,11 @@ fn main() {
   }
 
   Console.print("frame 4 failed")
-  for ticket in frames.mark_failed(4) { Console.print("  {names[ticket]} can never start") }
+  for ticket in frames.mark_failed(4, "out of memory") { report(waiting[ticket], frames) }
 
   for position in [5, 0, 3, 1, 2] {
     Console.print("frame {position} is done")
-    for ticket in frames.write(position, "frame-{position}.png") {
-      Console.print("  {names[ticket]} can start")
-    }
+    for ticket in frames.write(position, "frame-{position}.png") { report(waiting[ticket], frames) }
   }
 
   _ = frames.write(2, "other.png") catch e { Console.print("refused: {e}") }
