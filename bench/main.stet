@@ -41,6 +41,22 @@ fn time_load(load: Load, order_name: Str, order: [Int]) {
   )
 }
 
+fn time_questions(order_name: Str, order: [Int]) {
+  var array = WriteOnceArray<Int>.new(size, id: 1)
+  for position in order { _ = array.write(position, position) }
+
+  start = Clock.monotonic()
+  for reader in 0..1000 { _ = array.explain(:any_of(3, reader, size)) }
+  explained_few = Clock.monotonic()
+  _ = array.explain(:range(0, size))
+  explained_all = Clock.monotonic()
+
+  Console.print(
+    "questions, {order_name}: explain any 3 for 1000 readers {(explained_few - start).micros()} us,"
+      + " the whole array {(explained_all - explained_few).ms()} ms"
+  )
+}
+
 fn main() {
   in_order = List<Int>.filled_by(size, position => position)
   var shuffled = copy in_order, rng = random.new(2)
@@ -51,4 +67,7 @@ fn main() {
     time_load(load, "in order", in_order)
     time_load(load, "shuffled", shuffled)
   }
+
+  time_questions("in order", in_order)
+  time_questions("shuffled", shuffled)
 }

@@ -1,9 +1,9 @@
 // Changes a million cells in a shuffled order. Between the changes, readers of every kind register
-// and cancel, and the blockers are asked for. Every answer is checked against a plan that says when
-// each cell will change, and how.
+// and cancel, and ask about their needs, and the blockers are asked for. Every answer is checked
+// against a plan that says when each cell will change, and how.
 
 import random
-import writeonce { Blocker, Need, Ticket, WriteOnceArray }
+import writeonce { Blocker, Explanation, Failure, Need, Progress, Ticket, WriteOnceArray }
 
 const size = 1_000_000
 
@@ -24,15 +24,28 @@ fn positions_of(need: Need) -> List<Int> {
   }
 }
 
-data Fate { turn: Int, is_met: Bool }
+fn count_of(need: Need) -> Int {
+  if need is :any_of(count, _, _) { count } else { positions_of(need).size }
+}
+
+fn reason_for(position: Int) -> Text { "lost {position}" }
+
+data Fate { turn: Int, explanation: Explanation }
 
 fn Plan.fate_of(self, need: Need) -> Fate {
   positions = positions_of(need)
-  count = if need is :any_of(wanted, _, _) { wanted } else { positions.size }
+  count = count_of(need)
   is_met = positions.count(position => not @will_fail[position]) >= count
   deciders = positions.filter(position => @will_fail[position] != is_met)
-  turns = deciders.map(position => @turns[position]).sorted()
-  Fate { turn: turns[if is_met { count - 1 } else { positions.size - count }], is_met }
+  last = if is_met { count - 1 } else { positions.size - count }
+  cells = deciders.sorted_by(position => @turns[position])[..last + 1]
+  explanation: Explanation = if is_met {
+    :met(cells)
+  } else {
+    :impossible(cells.map(position => Failure { position, reason: reason_for(position) }))
+  }
+
+  Fate { turn: @turns[cells[last]], explanation }
 }
 
 // Most ranges are short, so that the plan can work each one out cell by cell.
@@ -61,10 +74,11 @@ type Run {
 }
 
 fn Run.register(edit self, need: Need) {
+  @check_questions(need)
   fate = @plan.fate_of(need)
   match @array.register(need) {
-    :ready if fate.turn < @turn and fate.is_met => {}
-    :impossible if fate.turn < @turn and not fate.is_met => {}
+    :ready if fate.turn < @turn and fate.explanation is :met(_) => {}
+    :impossible if fate.turn < @turn and fate.explanation is :impossible(_) => {}
     :waiting(ticket) if fate.turn >= @turn => {
       @issued.push(ticket)
       @due[fate.turn].push(ticket)
@@ -79,6 +93,7 @@ fn Run.register(edit self, need: Need) {
 fn Run.end(edit self, ticket: Ticket) -> Bool {
   need = @waiting.swap_remove(ticket) else return false
   for position in positions_of(need) { @readers[position] -= 1 }
+  @check_questions(need)
   true
 }
 
@@ -89,18 +104,36 @@ fn Run.cancel(edit self, ticket: Ticket) {
 fn Run.change_next_cell(edit self) {
   position = @plan.order[@turn]
   settled = if @plan.will_fail[position] {
-    @array.mark_failed(position)
+    @array.mark_failed(position, reason_for(position))
   } else {
     @array.write(position, position)
   }
 
   due = replace(edit @due[@turn], [])
+  @turn += 1
   if settled != due.filter(ticket => @end(ticket)) { panic("a change settled the wrong tickets") }
   if @array.waiting_count() != @waiting.size { panic("the wrong number of tickets are waiting") }
-  @turn += 1
 }
 
 fn Run.is_missing(self, position: Int) -> Bool { @plan.turns[position] >= @turn }
+
+fn Run.check_questions(self, need: Need) {
+  fate = @plan.fate_of(need)
+  if @array.explain(need) != if fate.turn < @turn { fate.explanation } else { :undecided } {
+    panic("an explanation is wrong")
+  }
+
+  positions = positions_of(need)
+  missing_positions = positions.filter(position => @is_missing(position)).sorted()
+  failed = positions.count(position => @plan.will_fail[position] and not @is_missing(position))
+  filled = positions.size - missing_positions.size - failed
+  more_needed = max(count_of(need) - filled, 0)
+  missing = missing_positions.size
+  if @array.progress(need, size)
+      != Progress { filled, failed, missing, more_needed, missing_positions } {
+    panic("a need's progress is wrong")
+  }
+}
 
 fn Run.check_worst_blocker(self) {
   worst = @array.blockers(1).first()
@@ -135,9 +168,11 @@ fn main() {
     if rng.chance(0.07) { run.register(random_need(edit rng)) }
     if rng.chance(0.03) { run.cancel(run.issued[rng.below(run.issued.size)]) }
     if turn % 100_000 == 0 { run.check_ranking() }
+    if turn == size / 2 { run.check_questions(:positions(run.plan.order)) }
     run.change_next_cell()
     run.check_worst_blocker()
   }
 
   if not run.waiting.is_empty() { panic("a ticket was left waiting") }
+  run.check_questions(:any_of(run.plan.will_fail.count(will_fail => not will_fail), 0, size))
 }
