@@ -113,3 +113,61 @@ pub spec fn WriteOnceArray.keeps_cells_of(self, before: WriteOnceArray<T>) -> Bo
 pub spec fn WriteOnceArray.readers_of(self, position: Int) -> Int {
   @readers.waiting.values().count(waiter => waiter.need.includes(position))
 }
+
+// The positions of the filled cells, in the order of the writes that filled them.
+pub spec fn WriteOnceArray.fill_order(self) -> [Int] { @fills.order }
+
+// The positions of the failed cells, in the order they failed.
+pub spec fn WriteOnceArray.failure_order(self) -> [Int] { @failures.order }
+
+// Whether the cells that have changed since then come after those that already had.
+pub spec fn WriteOnceArray.keeps_order_of(self, before: WriteOnceArray<T>) -> Bool {
+  before.fill_order().is_prefix_of(@fill_order())
+    and before.failure_order().is_prefix_of(@failure_order())
+}
+
+// How many different cells a need includes.
+pub spec fn Need.width(self, size: Int) -> Int {
+  range_list(0, size).count(position => @includes(position))
+}
+
+// How many of them have to be filled.
+pub spec fn Need.fills_wanted(self, size: Int) -> Int {
+  if self is :any_of(count, _, _) { count } else { @width(size) }
+}
+
+// How many of them are in this state.
+pub spec fn Need.count_in(self, states: [State], state: State) -> Int {
+  range_list(0, states.size).count(position => @includes(position) and states[position] == state)
+}
+
+// A need's own positions among these, in the same order.
+pub spec fn Need.part_of(self, order: [Int]) -> [Int] {
+  order.filter(position => @includes(position))
+}
+
+// Whether these are a need's missing positions, lowest first, up to the limit.
+pub spec fn Need.lacks_first(self, states: [State], lowest: [Int], limit: Int) -> Bool {
+  lowest.size <= limit
+    and (every position in lowest { @includes(position) and states.get(position) == :missing })
+    and (every j in 0..lowest.size, i in 0..j { lowest[i] < lowest[j] })
+    and every position, state in states {
+      if @includes(position) and state == :missing and not lowest.has(position) {
+        lowest.size == limit and every listed in lowest { listed < position }
+      }
+    }
+}
+
+pub spec fn WriteOnceArray.explains(self, need: Need, explanation: Explanation) -> Bool {
+  wanted = need.fills_wanted(@size())
+  match explanation {
+    :undecided => not need.is_met(@states()) and not need.is_impossible(@states())
+    :met(cells) => need.is_met(@states())
+      and cells.size == wanted
+      and cells.is_prefix_of(need.part_of(@fill_order()))
+    :impossible(failures) => need.is_impossible(@states())
+      and failures.size == need.width(@size()) - wanted + 1
+      and failures.map(failure => failure.position).is_prefix_of(need.part_of(@failure_order()))
+      and every failure in failures { @reason(failure.position) == failure.reason }
+  }
+}

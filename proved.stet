@@ -1,8 +1,10 @@
 // Laws about any series of calls. This file is only here for its proofs, and can't be imported.
 
-import ./writeonce { Blocker, Need, Ticket, WriteOnceArray }
+import ./writeonce {
+  Blocker, Explanation, Failure, Need, NeedError, Ticket, WriteError, WriteOnceArray,
+}
 
-pub type Call = write(Int, Text) | mark_failed(Int) | register(Need) | cancel(Ticket)
+pub type Call = write(Int, Text) | mark_failed(Int, Text) | register(Need) | cancel(Ticket)
 
 spec fn keeps_waiting(
   before: WriteOnceArray<Text>,
@@ -26,10 +28,11 @@ fn perform(edit array: WriteOnceArray<Text>, call: Call) -> List<Ticket> {
   }
 
   claim writeonce.is_in_order(result) and array.keeps_cells_of(old array)
+  claim array.keeps_order_of(old array)
 
   match call {
     :write(position, value) => return array.write(position, value) catch _ { [] }
-    :mark_failed(position) => return array.mark_failed(position) catch _ { [] }
+    :mark_failed(position, reason) => return array.mark_failed(position, reason) catch _ { [] }
     :register(need) => _ = array.register(need) catch _ {}
     :cancel(ticket) => array.cancel(ticket)
   }
@@ -53,6 +56,8 @@ pub fn perform_all(edit array: WriteOnceArray<Text>, calls: [Call]) -> List<Tick
     if (old array).get(position) is some(value) { array.get(position) == value }
   }
 
+  claim array.keeps_cells_of(old array) and array.keeps_order_of(old array)
+
   var settled = List<Ticket>()
   for at, call in calls {
     // Each ticket is accounted for by the calls so far.
@@ -66,6 +71,8 @@ pub fn perform_all(edit array: WriteOnceArray<Text>, calls: [Call]) -> List<Tick
     invariant every ticket: Ticket {
       if (old array).is_over(ticket) { array.is_over(ticket) }
     }
+
+    invariant array.keeps_cells_of(old array) and array.keeps_order_of(old array)
 
     settled.append(perform(edit array, call))
   }
@@ -92,6 +99,56 @@ pub fn write_and_wake(
   array.write(position, value)
 }
 
+// Once a need is met or impossible, no calls at all can change its explanation.
+pub fn explain_twice(
+  edit array: WriteOnceArray<Text>,
+  need: Need,
+  calls: [Call],
+) -> (Explanation, Explanation) fails NeedError {
+  claim succeeds == need.fits((old array).size())
+  claim if succeeds and result.0 is not :undecided { result.1 == result.0 }
+
+  first = array.explain(need)
+  _ = perform_all(edit array, calls)
+  second = array.explain(need)
+  proof writeonce.explanation_lasts(old array, array, need, first, second)
+  (first, second)
+}
+
+// Writes a cell, and explains the need of a ticket that this settles. It ends with that very cell.
+pub fn write_and_explain(
+  edit array: WriteOnceArray<Text>,
+  position: Int,
+  value: Text,
+  ticket: Ticket,
+) -> Explanation? fails WriteError {
+  claim if succeeds and result is some(explanation) {
+    explanation is :met(cells) and cells.last() == position
+  }
+
+  need = copy (try array.waiting_for(ticket))
+  if not array.write(position, value).has(ticket) { return none }
+  proof writeonce.need_is_decided(old array, need)
+  array.explain(need) catch _ { never }
+}
+
+// The same holds for a failure, which comes with its reason.
+pub fn fail_and_explain(
+  edit array: WriteOnceArray<Text>,
+  position: Int,
+  reason: Text,
+  ticket: Ticket,
+) -> Explanation? fails WriteError {
+  claim if succeeds and result is some(explanation) {
+    explanation is :impossible(failures) and failures.last() == Failure { position, reason }
+  }
+
+  need = copy (try array.waiting_for(ticket))
+  if not array.mark_failed(position, reason).has(ticket) { return none }
+  proof writeonce.need_is_decided(old array, need)
+  array.explain(need) catch _ { never }
+}
+
 // An array never takes a ticket with another id for one of its own.
 pub proof fn strangers_never_wait(array: WriteOnceArray<Text>, ticket: Ticket) {
   require ticket.array_id != array.id()
@@ -116,12 +173,13 @@ pub proof fn nothing_is_left_behind(array: WriteOnceArray<Text>, ticket: Ticket)
   claim array.mentions(ticket) == (array.waiting_for(ticket) is not none)
 }
 
-// Looking at an array is safe, whatever the position or the ticket.
-pub fn look(array: WriteOnceArray<Text>, position: Int, ticket: Ticket) {
+// Looking at an array is safe, whatever the position, the ticket or the need.
+pub fn look(array: WriteOnceArray<Text>, position: Int, ticket: Ticket, need: Need, limit: Size) {
   claim never panics
 
-  _ = (array.size(), array.state(position), array.get(position))
+  _ = (array.size(), array.state(position), array.get(position), array.reason(position))
   _ = (array.waiting_count(), array.waiting_for(ticket))
+  _ = (array.progress(need, limit), array.explain(need)) catch _ {}
 }
 
 // A scheduler that works on the worst blocker is never sent to a cell that's filled or failed.

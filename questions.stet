@@ -16,7 +16,19 @@ pub data Progress {
 
 // Says how far along a need is. It refuses just the needs that `register` does.
 pub fn WriteOnceArray.progress(self, need: Need, limit: Size) -> Progress fails NeedError {
+  claim never panics
+  claim succeeds == need.fits(@size())
+  claim if fails error { need.is_refused_with(error, @size()) }
+  claim if succeeds {
+    result.filled == need.count_in(@states(), :filled)
+      and result.failed == need.count_in(@states(), :failed)
+      and result.missing == need.count_in(@states(), :missing)
+      and result.more_needed == max(need.fills_wanted(@size()) - result.filled, 0)
+      and need.lacks_first(@states(), result.missing_positions, limit)
+  }
+
   goal = need.goal(@size())
+  proof goal_counts_states(goal, need, @states())
   filled = goal.width - @readers.fills.unmarked_in(goal.cover)
   failed = goal.width - @readers.failures.unmarked_in(goal.cover)
   Progress {
@@ -29,15 +41,28 @@ pub fn WriteOnceArray.progress(self, need: Need, limit: Size) -> Progress fails 
 }
 
 fn WriteOnceArray.lowest_missing(self, need: Need, limit: Size) -> List<Int> {
+  proved require need.fits(@size())
+  claim need.lacks_first(@states(), result, limit)
+
   match need {
     :range(from, to) | :any_of(_, from, to) => @readers.demand.missing_in(from, to, limit)
-    :positions(positions) => {
-      var missing = Set.of(positions).filter(position => @state(position) == :missing).keys()
-      missing.sort()
-      missing.truncate(limit)
-      missing
-    }
+    :positions(positions) =>
+      lowest_of(positions.filter(position => @state(position) == :missing), limit)
   }
+}
+
+// These positions, lowest first and once each, up to the limit.
+fn lowest_of(positions: [Int], limit: Size) -> List<Int> {
+  claim result.size <= limit and every position in result { positions.has(position) }
+  claim every j in 0..result.size, i in 0..j { result[i] < result[j] }
+  claim every position in positions {
+    result.has(position) or (result.size == limit and every listed in result { listed < position })
+  }
+
+  var lowest = Set.of(positions).keys()
+  lowest.sort()
+  lowest.truncate(limit)
+  lowest
 }
 
 pub data Failure { position: Int, reason: Text }
@@ -53,23 +78,37 @@ pub type Explanation =
 
 // Says which cells decided a need. It refuses just the needs that `register` does.
 pub fn WriteOnceArray.explain(self, need: Need) -> Explanation fails NeedError {
+  claim never panics
+  claim succeeds == need.fits(@size())
+  claim if fails error { need.is_refused_with(error, @size()) }
+  claim if succeeds { @explains(need, result) }
+
   goal = need.goal(@size())
+  proof need_is_decided(self, need)
+  proof goal_decides_need(goal, need, @states())
   spare = goal.width - goal.count
   if @readers.fills.unmarked_in(goal.cover) <= spare {
     return :met(earliest(@fills, need, goal.count))
   }
 
   if @readers.failures.unmarked_in(goal.cover) >= goal.count { return :undecided }
-  :impossible(earliest(@failures, need, spare + 1).map(position => @failure_at(position)))
+  :impossible(@with_reasons(earliest(@failures, need, spare + 1)))
 }
 
 fn earliest(timeline: Timeline, need: Need, limit: Size) -> List<Int> {
+  proved require need.fits(timeline.size())
+  claim result == need.part_of(timeline.order).first_items(limit)
+
   match need {
     :range(from, to) | :any_of(_, from, to) => timeline.earliest_in(from, to, limit)
     :positions(positions) => timeline.earliest_of(positions, limit)
   }
 }
 
-fn WriteOnceArray.failure_at(self, position: Int) -> Failure {
-  Failure { position, reason: @reason(position) else never }
+fn WriteOnceArray.with_reasons(self, positions: [Int]) -> List<Failure> {
+  proved require every position in positions { @state(position) == :failed }
+  claim result.map(failure => failure.position) == positions
+  claim every failure in result { @reason(failure.position) == failure.reason }
+
+  positions.map(position => Failure { position, reason: @reason(position) else never })
 }

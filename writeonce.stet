@@ -15,7 +15,7 @@ import ./index/room { Room }
 import ./index/runs { Runs, Span }
 import ./index/timeline { Timeline }
 
-part meaning, needs, questions, readers, proofs/needs, proofs/readers
+part meaning, needs, questions, readers, proofs/needs, proofs/questions, proofs/readers
 
 // A cell starts out missing, and can change once.
 pub type State = missing | filled | failed
@@ -66,8 +66,10 @@ pub type WriteOnceArray<T: Owned> {
   claim @readers.are_undecided(@states())
   claim @readers.are_indexed(@states())
   claim has_gaps_of(@readers.demand, @states())
+  claim records(@fills, @states(), :filled) and records(@failures, @states(), :failed)
   // A cell that's filled or failed never changes.
   claim every pub method { @keeps_cells_of(old self) }
+  claim every pub method { @keeps_order_of(old self) }
   claim every pub method { @id() == (old self).id() }
   // A ticket that's settled or canceled never waits again.
   claim every pub method {
@@ -204,6 +206,8 @@ pub fn WriteOnceArray.write<T: Owned + Equal>(
   claim if fails error { error.describes(position, @state(position)) }
   claim if (old self).state(position) == :missing {
     identical(@get(position), some(old value))
+      and @fill_order() == (old self).fill_order() + [position]
+      and @failure_order() == (old self).failure_order()
       and @states() == (old self).states().with_item_at(position, :filled)
   } else {
     identical(self, old self)

@@ -123,6 +123,26 @@ pub proof fn one_child_holds(block: Int, inner: Int) {
   if inner >= root { one_child_holds(block, inner / 2) }
 }
 
+pub spec fn is_power_of_two(width: Int) -> Bool {
+  claim if result { width >= 1 }
+
+  width == 1 or (width > 1 and width % 2 == 0 and is_power_of_two(width / 2))
+}
+
+// A block whose positions would all be inside the array holds them side by side.
+pub proof fn holds_a_range(size: Int, block: Int, from: Int, width: Int, position: Int) {
+  require is_power_of_two(width), block * width == size + from
+  require 0 <= from, from + width <= size, 0 <= position < size
+  decreases width
+  claim holds(block, size + position) == (from <= position < from + width)
+
+  if width > 1 {
+    one_child_holds(block, size + position)
+    holds_a_range(size, 2 * block, from, width / 2, position)
+    holds_a_range(size, 2 * block + 1, from + width / 2, width / 2, position)
+  }
+}
+
 // One of the positions that a block holds.
 pub spec fn position_in(size: Int, block: Int) -> Int {
   decreases max(size - block, 0)

@@ -98,14 +98,40 @@ pub fn Demand.remove_position(edit self, position: Size) {
 // so does finding that there are no more.
 pub fn Demand.missing_in(self, from: Size, to: Size, limit: Size) -> List<Int> {
   proved require from <= to <= @size()
+  claim result.size <= limit
+  claim every position in result { from <= position < to and @is_missing(position) }
+  claim every j in 0..result.size, i in 0..j { result[i] < result[j] }
+  claim every position in from..to {
+    if @is_missing(position) and not result.has(position) {
+      result.size == limit and every listed in result { listed < position }
+    }
+  }
 
   // The block holds `width` positions from `start` on. It narrows toward a missing position, and
   // widens again as it moves along.
   var found = List<Int>(), start = from, block = blocks.leaf(@size(), from), width = 1
   while start < to and found.size < limit {
+    invariant from <= start <= to and found.size <= limit
+    invariant blocks.is_power_of_two(width) and block * width == @size() + start
+    invariant every position in found { from <= position < start and @is_missing(position) }
+    invariant every position in from..start {
+      if @is_missing(position) { found.has(position) }
+    }
+
+    invariant every j in 0..found.size, i in 0..j { found[i] < found[j] }
+
     while width > 1 and (start + width > to or @worst[block] is not none) {
+      invariant blocks.is_power_of_two(width) and block * width == @size() + start
+
       block *= 2
       width /= 2
+    }
+
+    prove every position in start..start + width {
+      if @is_missing(position) { @worst[block] is not none }
+    } by {
+      blocks.holds_a_range(@size(), block, start, width, position)
+      worst_is_a_bound(self, block, position)
     }
 
     if @worst[block] is not none { found.push(start) }

@@ -24,6 +24,7 @@ pub fn Minima.size(self) -> Size { @lowest.size / 2 }
 
 pub fn Minima.get(self, position: Size) -> Int {
   proved require position < @size()
+  claim result == @at(position)
 
   @lowest[blocks.leaf(@size(), position)]
 }
@@ -82,9 +83,26 @@ pub fn Minima.find(self, from: Size, to: Size, limit: Size) -> Size? {
 // A position in from..to that has the lowest number, or none if they're all unset.
 pub fn Minima.find_lowest(self, from: Size, to: Size) -> Size? {
   proved require from <= to <= @size()
+  claim if result is some(position) {
+    from <= position < to
+      and @at(position) != unset
+      and every other in from..to { @at(position) <= @at(other) }
+  } else {
+    every position in from..to { @at(position) == unset }
+  }
 
-  top = try blocks.of_range(@size(), from, to).min_by(block => @lowest[block])
-  if @lowest[top] == unset { none } else { @lowest_in(top) }
+  cover = blocks.of_range(@size(), from, to)
+  prove every block in cover, position in from..to {
+    if holds(block, @size() + position) { @lowest[block] <= @at(position) }
+  } by {
+    lowest_is_a_bound(@lowest, block, @size() + position)
+  }
+
+  top = try cover.min_by(block => @lowest[block])
+  if @lowest[top] == unset { return none }
+  position = @lowest_in(top)
+  prove blocks.times_held(cover, @size() + position) > 0
+  position
 }
 
 // A position in this block that has the block's lowest number.

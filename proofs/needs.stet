@@ -46,20 +46,20 @@ spec fn none_is(need: Need, states: [State], state: State) -> Bool {
   }
 }
 
-proof fn cover_counts_need(goal: Goal, need: Need, states: [State], state: State) {
-  spec unmarked = unmarked_count(marks_of(states, state), goal.cover)
+proof fn count_splits(need: Need, states: [State], state: State) {
+  spec others = need.width(states.size) - need.count_in(states, state)
 
-  require goal.stands_for(need, states.size)
+  require need.fits(states.size)
 
-  claim 0 <= unmarked <= goal.width
-  claim (unmarked == 0) == all_are(need, states, state)
-  claim (unmarked == goal.width) == none_is(need, states, state)
+  claim 0 <= others <= need.width(states.size)
+  claim (others == 0) == all_are(need, states, state)
+  claim (others == need.width(states.size)) == none_is(need, states, state)
   claim if need is :any_of(_, from, to) {
-    goal.width == to - from and unmarked == states[from..to].count(each => each != state)
+    need.width(states.size) == to - from and others == states[from..to].count(each => each != state)
   }
 
-  prove goal.width - unmarked == range_list(0, states.size)
-    .count(position => need.includes(position) and states[position] == state)
+  prove others == range_list(0, states.size)
+    .count(position => need.includes(position) and states[position] != state)
   if need is :any_of(_, from, to) {
     range_width(states.size, from, to)
     range_count(states, from, to, state)
@@ -74,15 +74,18 @@ proof fn whole_need_is_decided(need: Need, states: [State]) {
   claim need.is_impossible(states) == not none_is(need, states, :failed) by { cases need }
 }
 
-proof fn goal_decides_need(goal: Goal, need: Need, states: [State]) {
-  require goal.stands_for(need, states.size)
-  claim need.is_met(states)
-    == (unmarked_count(marks_of(states, :filled), goal.cover) <= goal.width - goal.count)
-  claim need.is_impossible(states)
-    == (unmarked_count(marks_of(states, :failed), goal.cover) < goal.count)
+proof fn counts_decide_need(need: Need, states: [State]) {
+  spec wanted = need.fills_wanted(states.size)
 
-  cover_counts_need(goal, need, states, :filled)
-  cover_counts_need(goal, need, states, :failed)
+  require need.fits(states.size)
+
+  claim need.is_met(states) == (need.count_in(states, :filled) >= wanted)
+  claim need.is_impossible(states)
+    == (need.count_in(states, :failed) > need.width(states.size) - wanted)
+  claim need.count_in(states, :filled) + need.count_in(states, :failed) <= need.width(states.size)
+
+  count_splits(need, states, :filled)
+  count_splits(need, states, :failed)
 
   // Taking the kinds of need apart keeps the search short.
   if need is :any_of(_, from, to) {
@@ -92,4 +95,25 @@ proof fn goal_decides_need(goal: Goal, need: Need, states: [State]) {
   } else {
     whole_need_is_decided(need, states)
   }
+}
+
+proof fn goal_counts_states(goal: Goal, need: Need, states: [State]) {
+  require goal.stands_for(need, states.size)
+  claim need.count_in(states, :filled)
+    == goal.width - unmarked_count(marks_of(states, :filled), goal.cover)
+  claim need.count_in(states, :failed)
+    == goal.width - unmarked_count(marks_of(states, :failed), goal.cover)
+  claim need.count_in(states, :missing)
+    == goal.width - need.count_in(states, :filled) - need.count_in(states, :failed)
+}
+
+proof fn goal_decides_need(goal: Goal, need: Need, states: [State]) {
+  require goal.stands_for(need, states.size)
+  claim need.is_met(states)
+    == (unmarked_count(marks_of(states, :filled), goal.cover) <= goal.width - goal.count)
+  claim need.is_impossible(states)
+    == (unmarked_count(marks_of(states, :failed), goal.cover) < goal.count)
+
+  goal_counts_states(goal, need, states)
+  counts_decide_need(need, states)
 }

@@ -149,7 +149,7 @@ proof fn undecided_goal(readers: Readers, goal: Goal, need: Need, states: [State
   claim unmarked_count(readers.failures.marks(), goal.cover) >= goal.count
 
   goal_decides_need(goal, need, states)
-  cover_counts_need(goal, need, states, :filled)
+  goal_counts_states(goal, need, states)
 }
 
 // A fill makes no need impossible, and a failure meets none.

@@ -168,7 +168,7 @@ fn main() {
     if rng.chance(0.07) { run.register(random_need(edit rng)) }
     if rng.chance(0.03) { run.cancel(run.issued[rng.below(run.issued.size)]) }
     if turn % 100_000 == 0 { run.check_ranking() }
-    if turn == size / 2 { run.check_questions(:positions(run.plan.order)) }
+    if turn == size / 2 { run.check_questions(:positions(copy run.plan.order)) }
     run.change_next_cell()
     run.check_worst_blocker()
   }
