@@ -110,8 +110,9 @@ proof fn order_is_unique(timeline: Timeline, is_wanted: fn(Int) -> Bool, found: 
   spec all = timeline.order.filter(is_wanted)
 
   require timeline.is_in_order(found)
-  require every position: Int {
-    found.has(position) == (is_wanted(position) and timeline.has(position))
+  require every listed in found { timeline.has(listed) and is_wanted(listed) }
+  require every position in timeline.order {
+    if is_wanted(position) { found.has(position) }
   }
 
   claim found == all
