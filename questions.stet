@@ -29,15 +29,23 @@ pub fn WriteOnceArray.progress(self, need: Need, limit: Size) -> Progress fails 
 
   goal = need.goal(@size())
   proof goal_counts_states(goal, need, @states())
-  filled = goal.width - @readers.fills.unmarked_in(goal.cover)
-  failed = goal.width - @readers.failures.unmarked_in(goal.cover)
+  filled = rest_of(goal.width, @readers.fills.unmarked_in(goal.cover))
+  failed = rest_of(goal.width, @readers.failures.unmarked_in(goal.cover))
   Progress {
     filled,
     failed,
-    missing: goal.width - filled - failed,
+    missing: rest_of(goal.width, filled + failed),
     more_needed: max(goal.count - filled, 0),
     missing_positions: @lowest_missing(need, limit),
   }
+}
+
+// An importer's release can't see that a plain subtraction fits, but it does prove this
+// requirement.
+fn rest_of(whole: Size, part: Int) -> Size {
+  proved require 0 <= part <= whole
+
+  whole - part
 }
 
 fn WriteOnceArray.lowest_missing(self, need: Need, limit: Size) -> List<Int> {
@@ -85,13 +93,14 @@ pub fn WriteOnceArray.explain(self, need: Need) -> Explanation fails NeedError {
 
   goal = need.goal(@size())
   proof need_is_decided(self, need)
-  proof goal_decides_need(goal, need, @states())
-  spare = goal.width - goal.count
-  if @readers.fills.unmarked_in(goal.cover) <= spare {
-    return :met(earliest(@fills, need, goal.count))
-  }
+  proof counts_decide_need(need, @states())
+  proof goal_counts_states(goal, need, @states())
+  filled = rest_of(goal.width, @readers.fills.unmarked_in(goal.cover))
+  if filled >= goal.count { return :met(earliest(@fills, need, goal.count)) }
 
-  if @readers.failures.unmarked_in(goal.cover) >= goal.count { return :undecided }
+  failed = rest_of(goal.width, @readers.failures.unmarked_in(goal.cover))
+  spare = rest_of(goal.width, goal.count)
+  if failed <= spare { return :undecided }
   :impossible(@with_reasons(earliest(@failures, need, spare + 1)))
 }
 
@@ -110,5 +119,12 @@ fn WriteOnceArray.with_reasons(self, positions: [Int]) -> List<Failure> {
   claim result.map(failure => failure.position) == positions
   claim every failure in result { @reason(failure.position) == failure.reason }
 
-  positions.map(position => Failure { position, reason: @reason(position) else never })
+  positions.map(position => Failure { position, reason: reason_in(@reason(position)) })
+}
+
+// As with `rest_of`, the requirement is what an importer can prove.
+fn reason_in(reason: Str?) -> Str {
+  proved require reason is not none
+
+  reason else never
 }

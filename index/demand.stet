@@ -96,8 +96,8 @@ pub fn Demand.remove_position(edit self, position: Size) {
 
 // The missing positions in from..to, lowest first, up to the limit. Each takes O(log n) steps, and
 // so does finding that there are no more.
-pub fn Demand.missing_in(self, from: Size, to: Size, limit: Size) -> List<Int> {
-  proved require from <= to <= @size()
+pub fn Demand.missing_in(self, from: Int, to: Int, limit: Size) -> List<Int> {
+  proved require 0 <= from <= to <= @size()
   claim result.size <= limit
   claim every position in result { from <= position < to and @is_missing(position) }
   claim every j in 0..result.size, i in 0..j { result[i] < result[j] }
