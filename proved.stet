@@ -72,8 +72,6 @@ pub fn perform_all(edit array: WriteOnceArray<Text>, calls: [Call]) -> List<Tick
       if (old array).is_over(ticket) { array.is_over(ticket) }
     }
 
-    invariant array.keeps_cells_of(old array) and array.keeps_order_of(old array)
-
     settled.append(perform(edit array, call))
   }
 

@@ -114,15 +114,13 @@ pub fn Demand.missing_in(self, from: Int, to: Int, limit: Size) -> List<Int> {
     invariant from <= start <= to and found.size <= limit
     invariant blocks.is_power_of_two(width) and block * width == @size() + start
     invariant every position in found { from <= position < start and @is_missing(position) }
+
+    // No missing position has been passed over.
     invariant every position in from..start {
       if @is_missing(position) { found.has(position) }
     }
 
-    invariant every j in 0..found.size, i in 0..j { found[i] < found[j] }
-
     while width > 1 and (start + width > to or @worst[block] is not none) {
-      invariant blocks.is_power_of_two(width) and block * width == @size() + start
-
       block *= 2
       width /= 2
     }

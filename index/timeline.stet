@@ -96,9 +96,7 @@ pub fn Timeline.earliest_in(self, from: Size, to: Size, limit: Size) -> List<Int
     invariant found.size == pass and @is_frontier(pieces.items())
     invariant @is_start(from, to, found) and @accounts_for_all(from, to, found, pieces.items())
 
-    spec before = pieces.items()
     first = @take_first(edit pieces) else break
-    proof first_is_next(self, from, to, found, before, pieces.items(), first)
     found.push(first)
   }
 

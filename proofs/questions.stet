@@ -50,9 +50,6 @@ pub proof fn need_is_decided<T: Owned>(array: WriteOnceArray<T>, need: Need) {
 proof fn part_grows(need: Need, order: [Int], longer: [Int]) {
   require order.is_prefix_of(longer)
   claim need.part_of(order).is_prefix_of(need.part_of(longer))
-
-  prove longer == order + longer[order.size..]
-  prove need.part_of(longer) == need.part_of(order) + need.part_of(longer[order.size..])
 }
 
 pub proof fn explanation_lasts<T: Owned>(

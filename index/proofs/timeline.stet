@@ -52,21 +52,6 @@ spec fn Timeline.accounts_for_all(self, from: Int, to: Int, found: [Int], pieces
   }
 }
 
-proof fn first_is_next(
-  timeline: Timeline,
-  from: Int,
-  to: Int,
-  found: [Int],
-  before: [Piece],
-  after: [Piece],
-  first: Int,
-) {
-  require timeline.is_start(from, to, found), timeline.accounts_for_all(from, to, found, before)
-  require timeline.is_taken(first, before, after)
-  claim timeline.accounts_for_all(from, to, found + [first], after)
-  claim timeline.is_start(from, to, found + [first])
-}
-
 // Only the start of a list that's in order has all of its earliest positions.
 proof fn start_is_unique(timeline: Timeline, all: [Int], found: [Int], limit: Int) {
   require timeline.is_in_order(all), timeline.is_in_order(found), found.size <= limit
@@ -80,10 +65,7 @@ proof fn start_is_unique(timeline: Timeline, all: [Int], found: [Int], limit: In
   decreases found.size
   claim found == all[..min(limit, all.size)]
 
-  if found.size > 0 {
-    prove found[0] == all[0]
-    start_is_unique(timeline, all[1..], found[1..], limit - 1)
-  }
+  if found.size > 0 { start_is_unique(timeline, all[1..], found[1..], limit - 1) }
 }
 
 proof fn earliest_come_first(
