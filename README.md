@@ -46,14 +46,17 @@ Positions count from 0, and a range leaves out its `to`.
 | `id()` | Returns that id. A ticket has it too, as `array_id`, beside its `number`. |
 | `register(need)` | Returns `:waiting(ticket)`, or `:ready` or `:impossible` if there's nothing to wait for. It fails with a `NeedError` if the need doesn't fit the array. |
 | `write(position, value)` | Fills a cell, and returns the tickets that this satisfies. |
-| `mark_failed(position)` | Gives up on a cell, and returns the tickets that this makes impossible. |
+| `mark_failed(position, reason)` | Gives up on a cell, and returns the tickets that this makes impossible. The reason is any text, and is empty if you leave it out. |
+| `progress(need, limit)`, `explain(need)` | Say how far along a need is, and which cells decided it. See below. |
 | `cancel(ticket)` | Withdraws a ticket. It returns false if that wasn't waiting here. |
 | `blockers(limit)` | Returns the missing positions that the most tickets are waiting on, with their counts. An `:any_of` counts in every missing cell of its range. Ties go to the lower position. |
 | `get(position)`, `state(position)`, `size()` | Read the cells. A state is `:missing`, `:filled` or `:failed`. |
+| `reason(position)` | Returns a failed cell's reason, or none for any other position. |
 | `waiting_for(ticket)`, `waiting_count()` | Say what a ticket still waits for, and how many are waiting. |
 
-Repeating a write with an `==` value, or repeating a failure, does nothing. Any other change to a cell
-that's filled or failed is refused with a `WriteError`, and so is a position outside the array.
+Repeating a write with an `==` value, or repeating a failure with any reason, does nothing. Any other
+change to a cell that's filled or failed is refused with a `WriteError`, and so is a position outside
+the array.
 
 So the values' type has to have `==`. A NaN isn't `==` to itself, and repeating a value that holds one
 is refused. To allow that, give your type an `equals` that compares the float's `bits()`.
@@ -65,6 +68,24 @@ Give each array its own id. Tickets are equal only if both id and number match, 
 id and then by number. A ticket with another id is never waiting here: `cancel` returns false and
 changes nothing, and `waiting_for` gives none. But arrays with the same id can't be told apart, and a
 copy keeps its original's id, so each of those takes the other's tickets for its own.
+
+## Asking about a need
+
+Both questions take a need, so they serve a reader who's waiting, is settled or never got a ticket.
+They change nothing, and they refuse the needs that `register` does, with the same `NeedError`.
+
+`progress(need, limit)` gives how many of the need's cells are `filled`, `failed` and `missing` now,
+and its `missing_positions`, lowest first, up to the limit. `more_needed` is how many more fills it
+needs, even if it's impossible, and is never below 0.
+
+| `explain(need)` | For a range or a list | For `:any_of(count, from, to)` |
+|-|-|-|
+| `:undecided` | Registering it would give a ticket. | The same. |
+| `:met(positions)` | All of its cells, in the order they were filled. | The first `count` of its cells to be filled, in that order. |
+| `:impossible(failures)` | Its first failure alone. | Its failures in the order they happened, up to and including the one that left too few. |
+
+Each `Failure` has a `position` and a `reason`. Once a need is met or impossible, its explanation
+never changes, so a job that's run again gets the same cells.
 
 ## Speed
 
@@ -80,6 +101,10 @@ cells. So if you need all of some cells that are side by side, use a `:range`.
 
 `blockers` doesn't scan the cells or the tickets, so it can be called after every write.
 
+Nor do `progress` and `explain`. For a range or an `:any_of`, they cost O(log n), plus as much for each
+position that they return. A list also costs that much for each position in it. `explain` copies the
+reasons that it returns.
+
 An array gives back a ticket's memory once that's settled or canceled. Its tables grow as tickets
 come, and shrink when they fall to a quarter of their peak. So now and then a call that adds or ends
 tickets rebuilds a table, on top of the costs above. So can a call that visits an `:any_of`, though
@@ -87,13 +112,14 @@ never a table that holds ranges.
 
 In [bench/main.stet](bench/main.stet), filling a million cells takes under a second with no readers,
 up to 2 seconds with 100,000 readers of ranges, and 1 to 9 with as many of the other kinds.
-Registering takes 1 to 11 µs. An array of Ints takes about 150 bytes a cell. A waiting ticket takes
+Registering takes 1 to 11 µs. Explaining any 3 of the million takes about 1 µs, and all of them under
+half a second. An array of Ints takes 184 bytes a cell, apart from reasons. A waiting ticket takes
 about 1 KB for a range, 2 KB for a long `:any_of`, and 100 to 400 bytes a position for a list.
 
 ## What's proved
 
-- A filled cell never changes, and a failed one stays failed. A write is accepted exactly when its
-  cell is missing or holds an equal value.
+- A filled cell never changes, and a failed one stays failed, with its first reason. A write is
+  accepted exactly when its cell is missing or holds an equal value.
 - A write returns exactly the waiting tickets whose needs it meets, and a failure exactly those that it
   makes impossible. No other ticket is affected, and none is left waiting once its need is decided.
 - No ticket is settled twice, or after it's canceled. None is lost either: it waits for the same need
@@ -106,6 +132,13 @@ about 1 KB for a range, 2 KB for a long `:any_of`, and 100 to 400 bytes a positi
 - A call that's refused changes nothing, and its error names the position, range or count at fault and
   says what's wrong with it.
 - `blockers` lists the missing positions with the most readers, in order and with their true counts.
+- `progress` and `explain` accept just the needs that `register` does, and refuse the rest with the
+  same errors.
+- `progress` gives the true counts and the lowest missing positions.
+- `explain` gives just the cells and reasons that its table above says, in the order of the calls that
+  changed them.
+- Once a need is met or impossible, no series of calls changes its explanation.
+- When a write or a failure settles a ticket, the explanation of its need ends with that very cell.
 - No table keeps an entry for a ticket that's settled or canceled.
 - Every call ends, and none panics, whatever position, need or ticket it's given. The one exception is
   a `register` after 2^63 tickets have been issued.
@@ -114,8 +147,8 @@ about 1 KB for a range, 2 KB for a long `:any_of`, and 100 to 400 bytes a positi
 about a series of calls.
 
 The proofs stop at these places:
-- `new` and `blockers` take a `Size`, which is from 0 to 2^56. Any other number panics in your own
-  code, so for every blocker, pass `size()` as the limit.
+- `new`, `blockers` and `progress` take a `Size`, which is from 0 to 2^56. Any other number panics in
+  your own code, so for no limit, pass `size()`.
 - They don't carry over to a program that says `must not panic`, whose release is rejected if it uses
   this package. `must only panic explicitly` and `must terminate` both work.
 - They assume that memory doesn't run out. If it does, as in a `new` of an enormous size, that's a
@@ -128,9 +161,9 @@ The proofs stop at these places:
 
 | What | Where |
 |-|-|
-| No write or failure pays for the ranges that it doesn't settle, or visits the readers of other cells. `blockers` scans neither the cells nor the tickets. Every step is counted, as the readers and the cells grow. | [tests/work.tests](tests/work.tests) |
-| The room that tickets took is given back, over many rounds and after a crowd has left. | [tests/memory.tests](tests/memory.tests) |
+| No write or failure pays for the ranges that it doesn't settle, or visits the readers of other cells. `blockers`, `progress` and `explain` scan neither the cells nor the tickets. Every step is counted, as the readers and the cells grow. | [tests/work.tests](tests/work.tests) |
+| The room that tickets took is given back, over many rounds and after a crowd has left. An array of Ints takes under 200 bytes a cell. | [tests/memory.tests](tests/memory.tests) |
 | Every answer, including `waiting_count`, agrees with a plain model that checks every waiter. | [tests/model.tests](tests/model.tests) |
 | Workers that race through a lock each get the right answers. | [tests/sharing.tests](tests/sharing.tests) |
-| A million cells work, with every kind of need, cancels, late readers and a report after each change. | [test/](test/) |
+| A million cells work, with every kind of need, cancels, late readers, both questions and a report after each change. | [test/](test/) |
 | How tickets compare, and the wording of each error. | [writeonce.tests](writeonce.tests) |
