@@ -243,7 +243,10 @@ pub fn WriteOnceArray.mark_failed(edit self, position: Int, reason: Str = "") ->
   claim succeeds == ((old self).state(position) is some(:missing | :failed))
   claim if fails error { error.describes(position, @state(position)) }
   claim if (old self).state(position) == :missing {
-    @reason(position) == reason and @states() == (old self).states().with_item_at(position, :failed)
+    @reason(position) == reason
+      and @failure_order() == (old self).failure_order() + [position]
+      and @fill_order() == (old self).fill_order()
+      and @states() == (old self).states().with_item_at(position, :failed)
   } else {
     identical(self, old self)
   }
