@@ -5,10 +5,11 @@
    final as a value, since readers may have been told that their need is impossible, and it keeps
    its first reason.
 2. A reader is told by the very write that completes their ticket, or the very failure that makes it
-   impossible: never sooner, and never later.
+   impossible: never sooner, and never later. A run of cells tells the readers that its writes would.
 3. No ticket is settled twice.
-4. Tickets that are settled together come back in the order they were registered.
-5. A call that's refused changes nothing.
+4. Tickets that are settled together come back in the order they were registered. That goes for all
+   of a run's tickets, whichever of its cells completed them.
+5. A call that's refused changes nothing. So a refused run fills no cell, even below the one at fault.
 6. The report of what's holding readers up names only missing positions, with their true counts,
    worst first.
 7. Each write or failure returns its tickets without checking every waiter. In every single call, a
@@ -24,13 +25,18 @@
     its tickets.
 11. Once a need is met or impossible, its explanation never changes, whatever is called afterward.
 12. When a write or failure settles a ticket, the explanation of that ticket's need ends with that
-    very cell.
+    very cell. In a run, it's the cell whose single write would have settled the ticket.
 13. Progress gives the true counts and the lowest missing positions. Asking for progress or for an
     explanation changes nothing.
 14. Neither of those questions scans the cells or the tickets. For a range or any few, the work is
     logarithmic, plus as much for each position returned. A list may also cost that much for each
     position in it.
 15. An array of whole numbers takes under 200 bytes a cell, apart from reasons.
+16. After an accepted run, the cells, the blockers, and every need's progress and explanation are just
+    as if its values had been written one at a time, lowest first.
+17. Repeating an accepted run with equal values returns no tickets and changes nothing.
+18. A run costs no more than the single writes that it stands for, apart from logarithmic factors, and
+    works for every type of value that they do.
 
 ## Other rules
 - A need that's already met or impossible gets its answer at once, and no ticket, since no write could
