@@ -223,12 +223,45 @@ pub fn WriteOnceArray.write<T: Owned + Equal>(
 
   claim if succeeds { is_in_order(result) and @has_ended_just(old self, result) }
 
+  @check_write(position, value)
+  if @state(position) == :missing { @fill(position, value) } else { [] }
+}
+
+// Writes the values to the cells from `first` up, and judges each as `write` does. If any is
+// refused, none is written, and the error is for the lowest. It returns all the tickets that the
+// run satisfies, in the order they were registered.
+pub fn WriteOnceArray.write_run<T: Owned + Equal>(
+  edit self,
+  first: Int,
+  take values: List<T>,
+) -> List<Ticket> fails WriteError {
+  // A position can't overflow, since the one before it was inside the array.
+  for offset, value in values { @check_write(first + offset, value) }
+
+  var settled = List<Ticket>()
+  for offset, value in take values {
+    position = first + offset
+    if @state(position) == :missing { settled.append(@fill(position, value)) }
+  }
+
+  // A later cell may have completed an earlier ticket.
+  settled.sort_by_int(ticket => ticket.number)
+  settled
+}
+
+// Fails unless the cell is missing or holds an equal value.
+fn WriteOnceArray.check_write<T: Owned + Equal>(self, position: Int, value: T) fails WriteError {
   match @cells.get(position) {
     none => fail :out_of_bounds(position)
     some(:failed | :failed_for(_)) => fail :already_failed(position)
-    some(:filled(held)) => if held == value { return [] } else { fail :already_filled(position) }
+    some(:filled(held)) => if held != value { fail :already_filled(position) }
     some(:missing) => {}
   }
+}
+
+// Fills a missing cell, and returns the tickets that this satisfies.
+fn WriteOnceArray.fill(edit self, position: Int, take value: T) -> List<Ticket> {
+  proved require @state(position) == :missing
 
   @cells[position] = :filled(value)
   @fills.record(position)
