@@ -70,6 +70,15 @@ fn Model.set(edit self, position: Int, value: Int?, reason: Str = "") -> List<Ti
   settled.map(reader => reader.ticket)
 }
 
+// Makes the single writes on a copy, and only keeps it if they're all accepted.
+fn Model.set_run(edit self, first: Int, values: [Int]) -> List<Ticket> fails WriteError {
+  var trial = copy self, settled = List<Ticket>()
+  for offset, value in values { settled.extend(trial.set(first + offset, value)) }
+  in_order = @readers.map(reader => reader.ticket).filter(ticket => settled.has(ticket))
+  self = trial
+  in_order
+}
+
 fn mentions(need: Need, position: Int) -> Bool {
   match need {
     :range(from, to) | :any_of(_, from, to) => from <= position < to
@@ -123,6 +132,7 @@ fn Model.explain(self, need: Need) -> Explanation {
 // stranger is the ticket with the same number from another array.
 type Step =
   | write(Int, Int)
+  | write_run(Int, List<Int>)
   | mark_failed(Int, Text)
   | register(Need)
   | cancel(Size)
@@ -142,6 +152,14 @@ fn check_steps(size: Size, steps: [Step]) {
       :write(position, value) => {
         expected = answer_of(() => model.set(position, value))
         expect answer_of(() => array.write(position, value)) == expected
+      }
+      :write_run(first, values) => {
+        expected = answer_of(() => model.set_run(first, values))
+        expect answer_of(() => array.write_run(first, values)) == expected
+        if expected is :settled(_) { expect array.write_run(first, values) == [] }
+
+        // This need's explanation is the order of every fill.
+        check_questions(array, model, :any_of(model.count(0, size, :filled), 0, size))
       }
       :mark_failed(position, reason) => {
         expected = answer_of(() => model.set(position, none, reason))
@@ -231,11 +249,15 @@ fn careless_need(size: Size, edit rng: random.Rng) -> Need {
 
 fn random_step(size: Size, failure_rate: F64, edit rng: random.Rng) -> Step {
   position = rng.below(size + 2) - 1
-  match rng.below(14) {
+  match rng.below(15) {
     0 => :cancel(rng.below(1000))
     1..=4 => :register(random_need(size, edit rng))
     5 => :register(careless_need(size, edit rng))
     6 => :cancel_stranger(rng.below(1000))
+    7 => :write_run(
+      careless_number(size, edit rng),
+      List.filled_by(rng.below(7), _ => rng.below(2)),
+    )
     _ if rng.chance(failure_rate) => :mark_failed(position, "!".repeat(rng.below(4)))
     else => :write(position, rng.below(2))
   }
@@ -292,4 +314,22 @@ test "every need on four cells agrees with the model, in every order of writes a
   }
 
   check_steps(4, steps)
+}
+
+test "every run in or beside three cells agrees with the model, whatever they hold" {
+  registrations = every_need(3).map(need => Step.register(need))
+  first = each(-1..=3)
+  values = List<Int>.filled_by(each(0..=4), offset => first + offset)
+  var steps = copy registrations
+  for position in reverse 0..3 {
+    // The cell stays missing, agrees with the run, differs from it, or fails.
+    changes: List<Step> = [
+      :write(position, position),
+      :write(position, 7),
+      :mark_failed(position, ""),
+    ]
+    if changes.get(each(-1..3)) is some(change) { steps.push(change) }
+  }
+
+  check_steps(3, steps + [:write_run(first, values)] + registrations)
 }
