@@ -20,14 +20,18 @@ fn random_need(load: Load, edit rng: random.Rng) -> Need? {
   }
 }
 
-fn time_load(load: Load, order_name: Str, order: [Int]) {
-  var rng = random.new(1), array = WriteOnceArray<Int>.new(size, id: 1), settled = 0
-
-  start = Clock.monotonic()
+fn register_readers(edit array: WriteOnceArray<Int>, load: Load) {
+  var rng = random.new(1)
   for _ in 0..readers {
     if random_need(load, edit rng) is some(need) { _ = array.register(need) }
   }
+}
 
+fn time_load(load: Load, order_name: Str, order: [Int]) {
+  var array = WriteOnceArray<Int>.new(size, id: 1), settled = 0
+
+  start = Clock.monotonic()
+  register_readers(edit array, load)
   registered = Clock.monotonic()
   blockers = array.blockers(10)
   ranked = Clock.monotonic()
@@ -39,6 +43,17 @@ fn time_load(load: Load, order_name: Str, order: [Int]) {
       + " {blockers.size} blockers {(ranked - registered).micros()} us,"
       + " write {(written - ranked).ms()} ms, {settled} settled"
   )
+}
+
+fn time_run(load: Load, take values: List<Int>) {
+  var array = WriteOnceArray<Int>.new(size, id: 1)
+  register_readers(edit array, load)
+
+  start = Clock.monotonic()
+  settled = array.write_run(0, values).size
+  written = Clock.monotonic()
+
+  Console.print("{load.name}, one run: write {(written - start).ms()} ms, {settled} settled")
 }
 
 fn time_questions(order_name: Str, order: [Int]) {
@@ -66,6 +81,7 @@ fn main() {
   for load in Load.all {
     time_load(load, "in order", in_order)
     time_load(load, "shuffled", shuffled)
+    time_run(load, copy in_order)
   }
 
   time_questions("in order", in_order)
