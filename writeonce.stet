@@ -259,8 +259,9 @@ fn WriteOnceArray.check_write<T: Owned + Equal>(self, position: Int, value: T) f
   }
 }
 
-// Fills a missing cell, and returns the tickets that this satisfies.
-fn WriteOnceArray.fill(edit self, position: Int, take value: T) -> List<Ticket> {
+// Fills a missing cell, and returns the tickets that this satisfies. As a call, it would add 2% to
+// the instructions of a single write.
+inline fn WriteOnceArray.fill(edit self, position: Int, take value: T) -> List<Ticket> {
   proved require @state(position) == :missing
 
   @cells[position] = :filled(value)
