@@ -224,7 +224,11 @@ pub fn WriteOnceArray.write<T: Owned + Equal>(
   claim if succeeds { is_in_order(result) and @has_ended_just(old self, result) }
 
   @check_write(position, value)
-  if @state(position) == :missing { @fill(position, value) } else { [] }
+  if @state(position) == :filled { return [] }
+
+  @cells[position] = :filled(value)
+  @fills.record(position)
+  @readers.settle(position, :filled, proof_only((old self).states()))
 }
 
 // Writes the values to the cells from `first` up, and judges each as `write` does. If any is
@@ -240,8 +244,9 @@ pub fn WriteOnceArray.write_run<T: Owned + Equal>(
 
   var settled = List<Ticket>()
   for offset, value in take values {
+    // A filled cell's value has been compared already, and a missing cell can't refuse one.
     position = first + offset
-    if @state(position) == :missing { settled.append(@fill(position, value)) }
+    if @state(position) == :missing { settled.append(@write(position, value)) }
   }
 
   // A later cell may have completed an earlier ticket.
@@ -257,16 +262,6 @@ fn WriteOnceArray.check_write<T: Owned + Equal>(self, position: Int, value: T) f
     some(:filled(held)) => if held != value { fail :already_filled(position) }
     some(:missing) => {}
   }
-}
-
-// Fills a missing cell, and returns the tickets that this satisfies. As a call, it would add 2% to
-// the instructions of a single write.
-inline fn WriteOnceArray.fill(edit self, position: Int, take value: T) -> List<Ticket> {
-  proved require @state(position) == :missing
-
-  @cells[position] = :filled(value)
-  @fills.record(position)
-  @readers.settle(position, :filled, proof_only((old self).states()))
 }
 
 // Records that a cell will never be filled, and returns the tickets that this makes impossible, in
