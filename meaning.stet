@@ -37,6 +37,56 @@ pub spec fn WriteError.describes(self, position: Int, state: State?) -> Bool {
   }
 }
 
+// Whether a cell is missing or holds an equal value.
+pub spec fn WriteOnceArray.accepts<T: Owned + Equal>(self, position: Int, value: T) -> Bool {
+  0 <= position < @size() and (@state(position) == :missing or @get(position) == value)
+}
+
+// Whether that holds for each value of a run.
+pub spec fn WriteOnceArray.accepts_run<T: Owned + Equal>(self, first: Int, values: [T]) -> Bool {
+  every offset, value in values { @accepts(first + offset, value) }
+}
+
+// Whether an error is the one that a single write gives at a run's lowest position that's refused.
+pub spec fn WriteOnceArray.refuses_run_with<T: Owned + Equal>(
+  self,
+  first: Int,
+  values: [T],
+  error: WriteError,
+) -> Bool {
+  position = match error {
+    :out_of_bounds(named) | :already_filled(named) | :already_failed(named) => named
+  }
+
+  first <= position < first + values.size
+    and @accepts_run(first, values[..position - first])
+    and not @accepts(position, values[position - first])
+    and error.describes(position, @state(position))
+}
+
+// Whether a run's cells that were missing now hold its values, and no other cell has changed.
+pub spec fn WriteOnceArray.has_filled_just(
+  self,
+  before: WriteOnceArray<T>,
+  first: Int,
+  values: [T],
+) -> Bool {
+  @size() == before.size() and every position, cell in before.cells {
+    if cell is :missing and first <= position < first + values.size {
+      @cells[position] is :filled(held) and identical(held, values[position - first])
+    } else {
+      identical(@cells[position], cell)
+    }
+  }
+}
+
+// Whether no cell in from..to is missing.
+pub spec fn WriteOnceArray.has_no_gaps(self, from: Int, to: Int) -> Bool {
+  every position, cell in @cells {
+    if from <= position < to { cell is not :missing }
+  }
+}
+
 pub spec fn Need.is_met(self, states: [State]) -> Bool {
   @fits(states.size) and match self {
     :range(from, to) => every position in from..to { states[position] == :filled }
@@ -93,6 +143,13 @@ pub spec fn WriteOnceArray.has_ended_just(
     } else {
       @waiting_for(ticket) == before.waiting_for(ticket)
     }
+  }
+}
+
+// Whether these are just the tickets that were waiting before, and whose needs are now met.
+pub spec fn WriteOnceArray.has_met_just(self, before: WriteOnceArray<T>, met: [Ticket]) -> Bool {
+  every ticket: Ticket {
+    met.has(ticket) == (before.waiting_for(ticket) is some(need) and need.is_met(@states()))
   }
 }
 

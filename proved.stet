@@ -4,7 +4,12 @@ import ./writeonce {
   Blocker, Explanation, Failure, Need, NeedError, Ticket, WriteError, WriteOnceArray,
 }
 
-pub type Call = write(Int, Text) | mark_failed(Int, Text) | register(Need) | cancel(Ticket)
+pub type Call =
+  | write(Int, Text)
+  | write_run(Int, List<Text>)
+  | mark_failed(Int, Text)
+  | register(Need)
+  | cancel(Ticket)
 
 spec fn keeps_waiting(
   before: WriteOnceArray<Text>,
@@ -32,6 +37,7 @@ fn perform(edit array: WriteOnceArray<Text>, call: Call) -> List<Ticket> {
 
   match call {
     :write(position, value) => return array.write(position, value) catch _ { [] }
+    :write_run(first, values) => return array.write_run(first, values) catch _ { [] }
     :mark_failed(position, reason) => return array.mark_failed(position, reason) catch _ { [] }
     :register(need) => _ = array.register(need) catch _ {}
     :cancel(ticket) => array.cancel(ticket)
@@ -95,6 +101,32 @@ pub fn write_and_wake(
   }
 
   array.write(position, value)
+}
+
+// Every value of an accepted run can be read back.
+pub fn write_run_and_read(edit array: WriteOnceArray<Text>, first: Int, values: List<Text>) {
+  claim if succeeds { holds_run(array, first, values) }
+
+  _ = array.write_run(first, values)
+}
+
+// So a job can be run twice: then the run is accepted, returns no tickets and changes nothing.
+pub fn repeat_run(
+  edit array: WriteOnceArray<Text>,
+  first: Int,
+  values: List<Text>,
+) -> List<Ticket> {
+  claim if holds_run(old array, first, values) {
+    succeeds and result == [] and identical(array, old array)
+  }
+
+  array.write_run(first, values)
+}
+
+spec fn holds_run(array: WriteOnceArray<Text>, first: Int, values: [Text]) -> Bool {
+  every offset, value in values {
+    0 <= first + offset < array.size() and array.get(first + offset) == value
+  }
 }
 
 // Once a need is met or impossible, no calls at all can change its explanation.
