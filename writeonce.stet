@@ -231,7 +231,7 @@ pub fn WriteOnceArray.write<T: Owned + Equal>(
   claim if succeeds { is_in_order(result) and @has_ended_just(old self, result) }
 
   @check_write(position, value)
-  if @state(position) == :filled { return [] }
+  if @state(position) != :missing { return [] }
 
   @cells[position] = :filled(value)
   @fills.record(position)
@@ -273,7 +273,7 @@ pub fn WriteOnceArray.write_run<T: Owned + Equal>(
     invariant @has_settled(old self, settled)
 
     spec before = self
-    met = @write_checked(first + offset, value)
+    met = @write_checked(position_in_run(first, offset), value)
     proof settled_adds_up(old self, before, self, settled, met)
     settled.append(met)
   }
@@ -312,8 +312,15 @@ fn WriteOnceArray.check_run<T: Owned + Equal>(self, first: Int, values: [T]) fai
   claim succeeds == @accepts_run(first, values)
   claim if fails error { @refuses_run_with(first, values, error) }
 
-  // A position can't overflow, since the one before it was inside the array.
-  for offset, value in values { @check_write(first + offset, value) }
+  for offset, value in values { @check_write(position_in_run(first, offset), value) }
+}
+
+// A run's position can't overflow, since the one before it was inside the array. An importer's
+// release can't see that of a plain sum, but it does prove this requirement.
+fn position_in_run(first: Int, offset: Size) -> Int {
+  proved require first <= Int.max_value() - offset
+
+  first + offset
 }
 
 // Fails unless the cell is missing or holds an equal value.
