@@ -246,8 +246,6 @@ pub fn WriteOnceArray.write_run<T: Owned + Equal>(
   first: Int,
   take values: List<T>,
 ) -> List<Ticket> fails WriteError {
-  spec is_repeat = (old self).has_no_gaps(first, first + (old values).size)
-
   claim never panics
 
   // It's accepted if each of its values would be, and is then just its single writes.
@@ -258,7 +256,9 @@ pub fn WriteOnceArray.write_run<T: Owned + Equal>(
 
   claim same as WriteOnceArray.write_singly
   claim if succeeds { @has_filled_just(old self, first, old values) }
-  claim if succeeds and is_repeat { identical(self, old self) and result == [] }
+  claim if succeeds and (old self).has_no_gaps(first, first + (old values).size) {
+    identical(self, old self) and result == []
+  }
 
   // It settles just the waiting tickets whose needs are now met.
   claim if succeeds { @has_met_just(old self, result) }
@@ -269,7 +269,6 @@ pub fn WriteOnceArray.write_run<T: Owned + Equal>(
   var settled = List<Ticket>()
   for offset, value in take values {
     invariant @has_filled_just(old self, first, (old values)[..offset])
-    invariant if is_repeat { identical(self, old self) and settled == [] }
     invariant @has_settled(old self, settled)
 
     spec before = self

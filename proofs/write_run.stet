@@ -37,6 +37,7 @@ proof fn met_need_stays_met<T: Owned>(
   require after.keeps_cells_of(before), after.keeps_order_of(before)
   claim if need.is_met(before.states()) { need.is_met(after.states()) }
 
+  // A need is met once enough of its cells are in the order of fills, and that only grows.
   if need.fits(before.size()) {
     need_is_decided(before, need)
     need_is_decided(after, need)
@@ -87,6 +88,6 @@ proof fn settled_adds_up<T: Owned>(
     met_adds_up(start, before, after, earlier, later, ticket)
   }
 
-  // So does this.
+  // No ticket is in both lists, since an earlier one was no longer waiting.
   numbers_stay_different(earlier, later, start.id())
 }
