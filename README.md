@@ -46,6 +46,7 @@ Positions count from 0, and a range leaves out its `to`.
 | `id()` | Returns that id. A ticket has it too, as `array_id`, beside its `number`. |
 | `register(need)` | Returns `:waiting(ticket)`, or `:ready` or `:impossible` if there's nothing to wait for. It fails with a `NeedError` if the need doesn't fit the array. |
 | `write(position, value)` | Fills a cell, and returns the tickets that this satisfies. |
+| `write_run(first, values)` | Fills the cells from `first` up with a list of values, and returns the tickets that this satisfies. See below. |
 | `mark_failed(position, reason)` | Gives up on a cell, and returns the tickets that this makes impossible. The reason is any text, and is empty if you leave it out. |
 | `progress(need, limit)`, `explain(need)` | Say how far along a need is, and which cells decided it. See below. |
 | `cancel(ticket)` | Withdraws a ticket. It returns false if that wasn't waiting here. |
@@ -68,6 +69,21 @@ Give each array its own id. Tickets are equal only if both id and number match, 
 id and then by number. A ticket with another id is never waiting here: `cancel` returns false and
 changes nothing, and `waiting_for` gives none. But arrays with the same id can't be told apart, and a
 copy keeps its original's id, so each of those takes the other's tickets for its own.
+
+## Writing a run of cells
+
+`write_run(40, frames)` writes the first of the frames to position 40, the next to 41, and so on. It's
+one call, so workers that share an array take its lock once.
+
+- Each value is judged as `write` judges it. A missing cell takes it, and a cell that holds an `==`
+  value is left as it is. So a job can be run twice, and two runs may overlap where they agree.
+- The cells are filled from the lowest position up, and take their places in explanations in that order.
+- The tickets come back in one list, in registration order, whichever cells completed them.
+- If a position is outside the array, has failed or holds a different value, the whole run is refused
+  and no cell is filled. The `WriteError` is the one that `write` gives at the lowest such position.
+- A run of no values is accepted at any position, and does nothing.
+
+The array takes the list. If you use it afterward, the call is given a copy.
 
 ## Asking about a need
 
@@ -99,6 +115,9 @@ times, and a list once for each position. [index/countdown.stet](index/countdown
 write can visit all such readers of its own cell and settle none, though it visits no readers of other
 cells. So if you need all of some cells that are side by side, use a `:range`.
 
+A run costs what its single writes would, plus one look at each of its cells and a sort of the tickets
+that it returns. It compares a value with a filled cell's only once.
+
 `blockers` doesn't scan the cells or the tickets, so it can be called after every write.
 
 Nor do `progress` and `explain`. For a range or an `:any_of`, they cost O(log n), plus as much for each
@@ -122,6 +141,11 @@ about 1 KB for a range, 2 KB for a long `:any_of`, and 100 to 400 bytes a positi
   accepted exactly when its cell is missing or holds an equal value.
 - A write returns exactly the waiting tickets whose needs it meets, and a failure exactly those that it
   makes impossible. No other ticket is affected, and none is left waiting once its need is decided.
+- A run is accepted exactly when a single write would accept each of its values. It then leaves the
+  whole array just as those writes would, lowest first, and returns their tickets. So the blockers and
+  every need's progress and explanation are the same too. A refused run's error is for its lowest
+  position at fault.
+- Repeating an accepted run with equal values is accepted, returns no tickets and changes nothing.
 - No ticket is settled twice, or after it's canceled. None is lost either: it waits for the same need
   until a call returns it or cancels it.
 - Tickets that are settled together come back in registration order.
@@ -138,7 +162,7 @@ about 1 KB for a range, 2 KB for a long `:any_of`, and 100 to 400 bytes a positi
 - `explain` gives just the cells and reasons that its table above says, in the order of the calls that
   changed them.
 - Once a need is met or impossible, no series of calls changes its explanation.
-- When a write or a failure settles a ticket, the explanation of its need ends with that very cell.
+- When a single write or a failure settles a ticket, the explanation of its need ends with that very cell.
 - No table keeps an entry for a ticket that's settled or canceled.
 - Every call ends, and none panics, whatever position, need or ticket it's given. The one exception is
   a `register` after 2^63 tickets have been issued.
@@ -154,16 +178,17 @@ The proofs stop at these places:
 - They assume that memory doesn't run out. If it does, as in a `new` of an enormous size, that's a
   panic.
 - They're checked for arrays of Int and of Text, and the laws in proved.stet for Text alone. With a
-  type of your own, `write` also runs its `==`, on a filled cell that it then leaves alone.
+  type of your own, a write or a run also calls its `==`, on a filled cell that it then leaves alone.
 - They're about one call at a time, so tasks that share an array need a lock.
 
 ## What's only tested
 
 | What | Where |
 |-|-|
-| No write or failure pays for the ranges that it doesn't settle, or visits the readers of other cells. `blockers`, `progress` and `explain` scan neither the cells nor the tickets. Every step is counted, as the readers and the cells grow. | [tests/work.tests](tests/work.tests) |
+| No write or failure pays for the ranges that it doesn't settle, or visits the readers of other cells. `blockers`, `progress` and `explain` scan neither the cells nor the tickets. A run costs about what its single writes do. Every step is counted, as the readers and the cells grow. | [tests/work.tests](tests/work.tests) |
 | The room that tickets took is given back, over many rounds and after a crowd has left. An array of Ints takes under 200 bytes a cell. | [tests/memory.tests](tests/memory.tests) |
 | Every answer, including `waiting_count`, agrees with a plain model that checks every waiter. | [tests/model.tests](tests/model.tests) |
 | Workers that race through a lock each get the right answers. | [tests/sharing.tests](tests/sharing.tests) |
-| A million cells work, with every kind of need, cancels, late readers, both questions and a report after each change. | [test/](test/) |
+| A million cells work, with every kind of need, cancels, late readers, both questions and a report after each change. So does one run that fills them all. | [test/](test/) |
+| A run takes floats, and values that can't be copied. | [tests/write_run.tests](tests/write_run.tests) |
 | How tickets compare, and the wording of each error. | [writeonce.tests](writeonce.tests) |
