@@ -141,10 +141,10 @@ about 1 KB for a range, 2 KB for a long `:any_of`, and 100 to 400 bytes a positi
   accepted exactly when its cell is missing or holds an equal value.
 - A write returns exactly the waiting tickets whose needs it meets, and a failure exactly those that it
   makes impossible. No other ticket is affected, and none is left waiting once its need is decided.
-- A run is accepted exactly when a single write would accept each of its values. It then leaves the
-  whole array just as those writes would, lowest first, and returns their tickets. So the blockers and
-  every need's progress and explanation are the same too. A refused run's error is for its lowest
-  position at fault.
+- A run is accepted exactly when a single write would accept each of its values. Otherwise its error is
+  for the lowest position at fault.
+- An accepted run returns the same tickets as writing its values one at a time, lowest first. It leaves
+  the same cells and blockers too, and the same progress and explanation for every need.
 - Repeating an accepted run with equal values is accepted, returns no tickets and changes nothing.
 - No ticket is settled twice, or after it's canceled. None is lost either: it waits for the same need
   until a call returns it or cancels it.
@@ -159,27 +159,32 @@ about 1 KB for a range, 2 KB for a long `:any_of`, and 100 to 400 bytes a positi
 - `progress` and `explain` accept just the needs that `register` does, and refuse the rest with the
   same errors.
 - `progress` gives the true counts and the lowest missing positions.
-- `explain` gives just the cells and reasons that its table above says, in the order of the calls that
-  changed them.
+- `explain` gives just the cells that decided a need, in the order they were filled or failed, and each
+  failure's reason. "Asking about a need" says which cells those are.
 - Once a need is met or impossible, no series of calls changes its explanation.
 - When a single write or a failure settles a ticket, the explanation of its need ends with that very cell.
-- No table keeps an entry for a ticket that's settled or canceled.
-- Every call ends, and none panics, whatever position, need or ticket it's given. The one exception is
-  a `register` after 2^63 tickets have been issued.
+- The array keeps no record of a ticket that's settled or canceled. That it also gives back the memory
+  is only tested.
+- Every call ends, and none panics, whatever position, need or ticket it's given. The exceptions are
+  below.
 
 [meaning.stet](meaning.stet) defines the claims' terms, and [proved.stet](proved.stet) has the laws
 about a series of calls.
 
 The proofs stop at these places:
-- `new`, `blockers` and `progress` take a `Size`, which is from 0 to 2^56. Any other number panics in
-  your own code, so for no limit, pass `size()`.
-- They don't carry over to a program that says `must not panic`, whose release is rejected if it uses
-  this package. `must only panic explicitly` and `must terminate` both work.
-- They assume that memory doesn't run out. If it does, as in a `new` of an enormous size, that's a
-  panic.
-- They're checked for arrays of Int and of Text, and the laws in proved.stet for Text alone. With a
-  type of your own, a write or a run also calls its `==`, on a filled cell that it then leaves alone.
+- They're about one array. A copy has the same tickets waiting, so it can settle them a second time,
+  and can fill a missing cell with another value. Stet makes a copy without warning if you store an
+  array or pass it by `take`, and then use it again.
 - They're about one call at a time, so tasks that share an array need a lock.
+- "Equal" means `==`. So repeating a write or a run that holds a NaN is refused.
+- They're checked for arrays of Int and of Text, and the laws in proved.stet for Text alone. If your own
+  type's `==` panics or never ends, so does a write or a run that compares with it.
+- The size given to `new`, and the limit given to `blockers` or `progress`, must be from 0 to 2^56. Any
+  other number panics in your own code, so for no limit, pass `size()`.
+- Running out of memory is a panic, as in a `new` of an enormous size. So is a `register` after 2^63
+  tickets have been issued.
+- A program that says `must not panic` can't be released with this package. `must only panic explicitly`
+  and `must terminate` both work.
 
 ## What's only tested
 
