@@ -37,3 +37,41 @@ README.md names each of these gaps. I tried them, and they could hurt a user.
    Either is a common way to ask for no limit. `progress` takes the same type.
 5. **A program that says `must not panic` can't release with this package.** One that only calls `new`,
    `register` and `write_run` is rejected at all three calls.
+
+## 2027-01-08, at e0beb70 (where the review above didn't look)
+
+No bug found.
+
+What I tried, from an importing project that isn't committed:
+- JavaScript and Wasm builds. In each, 1.2 million answers agreed with a model written in JavaScript,
+  `waiting_for`, `reason` and `waiting_count` among them. The arrays had 1 to 4,097 cells, up to 588
+  tickets waiting, and from no failures to nearly all. Values and reasons included the empty text, a NUL
+  and two spellings of "é".
+- Four threads that register, cancel, write runs and mark failures through one lock, on 200,000 cells.
+  Each of 278,968 tickets ended exactly once.
+- Twelve loads at 2^17 and 2^20 cells. They included one list of every cell, a matrix's columns, a million
+  lists that share a cell, a report after each write with all cells tied, a report of every cell, a crowd
+  that hovers where its tables shrink, and 262,144 small arrays. None grew quadratically. The slowest
+  was a million any-few readers, one for each count, which took 16 s to settle.
+- Eleven more types of value, such as an empty record, i128, Box, Frozen and Map. A value with a cleanup
+  is dropped exactly once, whether it's stored, repeated or refused.
+- Two million rounds of repeated and refused calls with long texts, which took no more memory than 1,000.
+- An `==` that panics in a run, and a `new` of 2^56 cells. Each stops the caller, as README.md says.
+- `stet prove deps` in the importer, which passes.
+
+### For the owner to decide
+
+The five questions above are still open. README.md or NOTES.md allows each of these too.
+
+6. **One write can check every waiter, and settle none.** On 1,000,000 cells, register any 500,000 of
+   1..999,999 for 100,000 readers, and write position `i * 7919 % 1,000,000` for each i from 0. The write
+   at i = 499,989 returns nothing and takes 0.2 s, and 18 others that return nothing take over 10 ms. With
+   10,000 readers the slowest takes 15 ms. Workers that share the array would all wait that long for its
+   lock. SPEC.md says "without checking every waiter", and rule 7 of NOTES.md makes this an exception.
+7. **A refused run destroys values that can't be copied, even those that weren't at fault.** Use a type
+   that holds a `unique` value with a cleanup. Fill cell 1, and then write a run of two at 0 whose second
+   value differs. Both cleanups run, and cell 0 stays missing, so the job has to make its good value
+   again. Single writes would have kept it. Should a refusal hand the list back?
+8. **Two values that are `==` but behave differently don't conflict.** Write 0.0 to cell 0. The run
+   -0.0, 1.0 at 0 is accepted, and its job isn't told that the cell holds another value: 1 divided by
+   the cell is Infinity, and not -Infinity.
