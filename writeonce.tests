@@ -1,3 +1,5 @@
+import ./tests/helpers { wait, wait_all }
+
 test "cells can be filled in any order" {
   var array = WriteOnceArray<Text>.new(3, id: 1)
   expect array.write(2, "c") == []
@@ -77,11 +79,6 @@ test "a position outside the array is refused" {
   expect array.state(position) is none and array.get(position) is none
 }
 
-fn wait(edit array: WriteOnceArray<Int>, need: Need) -> Ticket {
-  :waiting(ticket) = array.register(need) else panic("the need is already decided")
-  ticket
-}
-
 test "a range is satisfied by the write that fills its last gap, and only once" {
   var array = WriteOnceArray<Int>.new(5, id: 1)
   ticket = wait(edit array, :range(1, 4))
@@ -114,7 +111,7 @@ test "any two of four survives two failures, but not three" {
 test "tickets that are settled together come back in registration order" {
   var array = WriteOnceArray<Int>.new(8, id: 1)
   needs: List<Need> = [:range(0, 8), :positions([5]), :any_of(4, 4, 8), :range(5, 6), :range(0, 8)]
-  tickets = needs.map(need => wait(edit array, need))
+  tickets = wait_all(edit array, needs)
   for position in [0, 1, 2, 3, 4, 6, 7] { expect array.write(position, 7) == [] }
   settled = if each(true, false) { array.write(5, 7) } else { array.mark_failed(5) }
   expect settled == tickets and settled.is_sorted()

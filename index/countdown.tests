@@ -1,17 +1,5 @@
 import random
-
-type Order = forward | backward | shuffled
-
-fn positions_in_order(size: Size, order: Order, edit rng: random.Rng) -> List<Size> {
-  var positions = List<Size>.filled_by(size, position => position)
-  match order {
-    :forward => {}
-    :backward => positions.reverse()
-    :shuffled => rng.shuffle(edit positions)
-  }
-
-  positions
-}
+import ../tests/helpers { Order, positions_in_order }
 
 data PlainWatch { from: Int, to: Int, marks_left: Int }
 

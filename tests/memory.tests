@@ -2,18 +2,14 @@
 
 import random
 import sim
-import writeonce { Need, Ticket, WriteOnceArray }
+import writeonce { Need, WriteOnceArray }
+import ./helpers { wait }
 
 // A copy has all of the original's entries, and hash tables of the same sizes. So this counts both
 // what was left behind and room that was kept for it.
 fn bytes_held(array: WriteOnceArray<Int>) -> Int {
   var copies = List<WriteOnceArray<Int>>()
   sim.bytes_allocated(() => copies.push(copy array))
-}
-
-fn wait(edit array: WriteOnceArray<Int>, need: Need) -> Ticket {
-  :waiting(ticket) = array.register(need) else panic("the need is already decided")
-  ticket
 }
 
 // A need for this position, or for it and some that come after it.

@@ -1,16 +1,12 @@
 // Examples of what a reader is told when they ask about a need.
 
-import writeonce { Explanation, Failure, Need, Progress, Ticket, WriteOnceArray }
+import writeonce { Explanation, Failure, Need, Progress, WriteOnceArray }
+import ./helpers { wait }
 
 // How many cells are filled, failed and missing, and how many more fills are needed.
 fn counts(array: WriteOnceArray<Int>, need: Need) -> [Int; 4] {
   progress = array.progress(need, limit: 0)
   [progress.filled, progress.failed, progress.missing, progress.more_needed]
-}
-
-fn wait(edit array: WriteOnceArray<Int>, need: Need) -> Ticket {
-  :waiting(ticket) = array.register(need) else panic("the need is already decided")
-  ticket
 }
 
 fn impossible_by(failures: [(Int, Str)]) -> Explanation {

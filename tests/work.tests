@@ -4,6 +4,7 @@
 import random
 import runtime
 import writeonce { Failure, Need, Progress, Ticket, WriteOnceArray }
+import ./helpers { Order, positions_in_order, wait, wait_all }
 
 fn steps_so_far() -> Int {
   runtime.read(:test_steps) else panic("a test counts its steps")
@@ -136,16 +137,11 @@ test "250 times the cells and 150 times the readers make a report at most 4 time
   expect 0 < costliest_report(crowded(50_000, readers, kind)) <= 4 * small
 }
 
-fn wait(edit array: WriteOnceArray<Int>, need: Need) -> Ticket {
-  :waiting(ticket) = array.register(need) else panic("the need is already decided")
-  ticket
-}
-
 // Fills 1,000 cells in this order, of which only the last settles anyone. Returns the steps of the
 // costliest write before it.
 fn costliest_idle_write(needs: [Need], order: [Int]) -> Int {
   var array = WriteOnceArray<Int>.new(1000, id: 1), most = 0
-  tickets = needs.map(need => wait(edit array, need))
+  tickets = wait_all(edit array, needs)
   for position in order[..999] {
     most = max(most, steps_of(() => { expect array.write(position, 7) == [] }))
   }
@@ -195,21 +191,6 @@ fn range_in(shape: Shape, edit rng: random.Rng) -> Need {
   }
 }
 
-type Order = forward | backward | inward | outward | shuffled
-
-fn positions_in(order: Order, edit rng: random.Rng) -> List<Int> {
-  var positions = List<Int>.filled_by(400, position => position)
-  match order {
-    :forward => {}
-    :backward => positions.reverse()
-    :inward => positions.sort_by(position => -(position - 200).abs())
-    :outward => positions.sort_by(position => (position - 200).abs())
-    :shuffled => rng.shuffle(edit positions)
-  }
-
-  positions
-}
-
 data Cost { steps: Int, settled: Int }
 
 // Changes every cell, under this many readers of ranges. As many again have come and canceled, and
@@ -222,7 +203,7 @@ fn costs_under(
   seed: u32,
 ) -> List<Cost> {
   var array = crowded(400, 3, :any_of), rng = random.new(seed)
-  changes = positions_in(order, edit rng).map(
+  changes = positions_in_order(400, order, edit rng).map(
     position => (position, if rng.chance(failure_rate) { Change.failure } else { Change.write })
   )
   tickets = List.filled_by(2 * readers, _ => wait(edit array, range_in(shape, edit rng)))

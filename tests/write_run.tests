@@ -1,16 +1,12 @@
 // Examples of writing a run of cells in one call.
 
-import writeonce { Blocker, Need, Ticket, WriteOnceArray }
-
-fn wait(edit array: WriteOnceArray<Text>, need: Need) -> Ticket {
-  :waiting(ticket) = array.register(need) else panic("the need is already decided")
-  ticket
-}
+import writeonce { Blocker, Need, WriteOnceArray }
+import ./helpers { wait, wait_all }
 
 test "a run fills its cells, and returns the tickets that it satisfies" {
   var array = WriteOnceArray<Text>.new(8, id: 1)
   needs: List<Need> = [:range(0, 3), :any_of(4, 0, 8), :range(0, 8)]
-  tickets = needs.map(need => wait(edit array, need))
+  tickets = wait_all(edit array, needs)
   values: List<Text> = ["a", "b", "c", "d"]
   expect array.write_run(0, values) == tickets[..2]
   for position, value in values { expect array.get(position) == value }
@@ -76,7 +72,7 @@ test "ten runs fill 100,000 cells from the top down" {
 test "a run's tickets come back in registration order, whichever cells completed them" {
   var array = WriteOnceArray<Text>.new(3, id: 1)
   needs: List<Need> = [:range(0, 3), :positions([0]), :any_of(2, 0, 3), :range(0, 1)]
-  tickets = needs.map(need => wait(edit array, need))
+  tickets = wait_all(edit array, needs)
   expect array.write_run(0, ["a", "b", "c"]) == tickets
 }
 
