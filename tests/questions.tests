@@ -1,7 +1,7 @@
 // Examples of what a reader is told when they ask about a need.
 
-import writeonce { Explanation, Failure, Need, Progress, WriteOnceArray }
-import ./helpers { wait }
+import writeonce { Blocker, Explanation, Failure, Need, Progress, WriteOnceArray }
+import ./helpers { wait, wait_all }
 
 // How many cells are filled, failed and missing, and how many more fills are needed.
 fn counts(array: WriteOnceArray<Int>, need: Need) -> [Int; 4] {
@@ -121,4 +121,44 @@ test "refused calls don't count, and a copy keeps the order and the reasons" {
   expect twin.mark_failed(0, "x") == []
   expect twin.explain(:range(0, 2)) == impossible_by([(0, "x")])
   expect twin.explain(:range(0, 3)) == impossible_by([(2, "lost")])
+}
+
+test "a ticket's need stays as it was registered, and its progress says what's left" {
+  var array = WriteOnceArray<Int>.new(5, id: 1)
+  need = Need.positions([4, 0, 4, 2])
+  ticket = wait(edit array, need)
+  expect array.write(4, 7) == []
+  expect array.waiting_for(ticket) == :positions([4, 0, 4, 2])
+  expect array.progress(need, limit: 5)
+    == Progress { filled: 1, failed: 0, missing: 2, more_needed: 2, missing_positions: [0, 2] }
+}
+
+test "the three ways to need the same cells get the same answers" {
+  var array = WriteOnceArray<Int>.new(4, id: 1)
+  needs: List<Need> = [:any_of(3, 1, 4), :range(1, 4), :positions([3, 2, 1])]
+  tickets = wait_all(edit array, needs)
+  expect array.write(3, 7) == []
+  expect array.blockers(4)
+    == [Blocker { position: 1, readers: 3 }, Blocker { position: 2, readers: 3 }]
+
+  expect array.mark_failed(2, "x") == tickets
+  for need in needs {
+    expect array.explain(need) == impossible_by([(2, "x")])
+    expect array.progress(need, limit: 4)
+      == Progress { filled: 1, failed: 1, missing: 1, more_needed: 2, missing_positions: [1] }
+  }
+}
+
+test "a run meets one any-few need, and the failures around it make another impossible" {
+  var array = WriteOnceArray<Text>.new(6, id: 1)
+  needs: List<Need> = [:any_of(2, 0, 6), :range(1, 3), :any_of(5, 0, 6)]
+  tickets = wait_all(edit array, needs)
+  expect array.cancel(tickets[1]) and array.mark_failed(0, "x") == []
+
+  expect array.write_run(1, ["a", "b", "c", "d"]) == [tickets[0]]
+  expect array.explain(needs[0]) == :met([1, 2])
+  expect array.blockers(6) == [Blocker { position: 5, readers: 1 }]
+
+  expect array.mark_failed(5, "y") == [tickets[2]]
+  expect array.explain(needs[2]) == impossible_by([(0, "x"), (5, "y")])
 }

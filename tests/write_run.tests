@@ -92,12 +92,31 @@ test "a run that starts as far away as an Int can be is refused for its first po
   expect array.write_run(first, ["a", "b", "c"]) fails error and error == :out_of_bounds(first)
 }
 
+test "an array and its copy each take their own run, and each settle the ticket" {
+  var original = WriteOnceArray<Text>.new(2, id: 1)
+  ticket = wait(edit original, :range(0, 2))
+  var twin = copy original
+  expect twin.write_run(0, ["a", "b"]) == [ticket] and original.waiting_count() == 1
+  expect original.write_run(0, ["y", "z"]) == [ticket]
+  expect twin.get(0) == "a" and original.get(0) == "y"
+}
+
 test "a run compares floats as a single write does" {
   nan = 0.0 / 0.0
   var array = WriteOnceArray<F64>.new(2, id: 1)
   expect array.write(0, 0.0) == [] and array.write_run(0, [-0.0, nan]) == []
   expect (try array.get(0)).bits() == 0
   expect array.write_run(0, [0.0, nan]) fails :already_filled(1)
+}
+
+test "a run that overlaps another at a NaN is refused whole" {
+  nan = 0.0 / 0.0
+  var array = WriteOnceArray<F64>.new(4, id: 1)
+  ticket = wait(edit array, :range(0, 4))
+  expect array.write_run(0, [1.0, nan]) == []
+  expect array.write_run(1, [nan, 2.0, 3.0]) fails :already_filled(1)
+  expect array.state(2) == :missing and array.state(3) == :missing
+  expect array.write_run(2, [2.0, 3.0]) == [ticket]
 }
 
 unique type Key { number: Int }
@@ -117,4 +136,30 @@ test "a run takes values that can't be copied" {
   expect array.write_run(0, [lease(7), lease(8)]) == []
   expect (try array.get(1)) == lease(8)
   expect array.write_run(1, [lease(9)]) fails :already_filled(1)
+}
+
+port Seats {
+  release(number: Int)
+}
+
+unique type Seat { number: Int } cleanup Seats.release(number)
+
+// It has `==`, and gives back its seat when it's dropped.
+type Booking { seat: Seat }
+
+Booking is Equal {
+  fn equals(self, other: Booking) -> Bool { @seat.number == other.seat.number }
+}
+
+fn booking(number: Int) -> Booking { Booking { seat: Seat { number } } }
+
+test "a refused run or write drops each of its values once, and none that the array holds" {
+  var array = WriteOnceArray<Booking>.new(2, id: 1)
+  expect array.write(1, booking(5)) == []
+  expect array.write_run(0, [booking(1), booking(6)]) fails :already_filled(1)
+  expect Seats.release.calls.map(call => call.args.number).sorted() == [1, 6]
+
+  expect array.write(1, booking(7)) fails :already_filled(1)
+  expect Seats.release.calls.map(call => call.args.number).sorted() == [1, 6, 7]
+  expect array.state(0) == :missing and (try array.get(1)).seat.number == 5
 }
