@@ -16,6 +16,20 @@ fn steps_of<E>(work: fn() fails E) -> Int fails E {
   steps_so_far() - start
 }
 
+// Keeps the steps of the costliest call that it has measured.
+type Meter { costliest: Int = 0 }
+
+fn Meter.measure<E>(edit self, call: fn() fails E) fails E {
+  @costliest = max(@costliest, steps_of(call))
+}
+
+// An array with a reader waiting for each of these needs.
+fn crowded(size: Size, needs: [Need]) -> WriteOnceArray<Int> {
+  var array = WriteOnceArray<Int>.new(size, id: 1)
+  _ = wait_all(edit array, needs)
+  array
+}
+
 type Kind = range | list | any_of
 
 // Most of the cells in from..to, or for a list, a few of them.
@@ -30,11 +44,9 @@ fn random_need(kind: Kind, from: Int, to: Int, edit rng: random.Rng) -> Need {
   }
 }
 
-// An array whose readers need cells from this position on.
-fn crowded(size: Size, readers: Size, kind: Kind, from: Int = 0) -> WriteOnceArray<Int> {
-  var array = WriteOnceArray<Int>.new(size, id: 1), rng = random.new(1)
-  for _ in 0..readers { _ = array.register(random_need(kind, from, size, edit rng)) }
-  array
+fn random_needs(readers: Size, kind: Kind, from: Int, to: Int) -> List<Need> {
+  var rng = random.new(1)
+  List.filled_by(readers, _ => random_need(kind, from, to, edit rng))
 }
 
 type Change = write | failure
@@ -50,29 +62,27 @@ fn change(edit array: WriteOnceArray<Int>, position: Int, how: Change) -> Int {
 // The steps of the costliest call, as a reader comes and goes and another is settled at each of the
 // first 32 cells.
 fn costliest_call(take array: WriteOnceArray<Int>, how: Change) -> Int {
-  var costs = List<Int>(), tickets = List<Ticket>()
+  var meter = Meter {}, tickets = List<Ticket>()
   for position in 0..32 {
     for need in [Need.range(position, position + 1), :positions([position])] {
-      costs.push(steps_of(() => if array.register(need) is :waiting(ticket) {
-        tickets.push(ticket)
-      }))
+      meter.measure(() => tickets.push(wait(edit array, need)))
     }
 
-    costs.push(steps_of(() => {
+    meter.measure(() => {
       expect tickets.pop() is some(ticket) and array.cancel(ticket)
-    }))
+    })
 
-    costs.push(steps_of(() => { expect change(edit array, position, how) == 1 }))
+    meter.measure(() => { expect change(edit array, position, how) == 1 })
   }
 
-  costs.max() else panic("some calls were made")
+  meter.costliest
 }
 
 test "300 times the readers of other cells don't slow a call" {
   kind = each(Kind.all)
   how = each(Change.all)
-  few = costliest_call(crowded(1000, 10, kind, from: 32), how)
-  many = costliest_call(crowded(1000, 3000, kind, from: 32), how)
+  few = costliest_call(crowded(1000, random_needs(10, kind, 32, 1000)), how)
+  many = costliest_call(crowded(1000, random_needs(3000, kind, 32, 1000)), how)
   expect 0 < many <= 2 * few
 }
 
@@ -101,11 +111,11 @@ fn steps_to_change_all(take array: WriteOnceArray<Int>, order: [Int], how: Chang
 }
 
 // The steps that one more reader adds, over the changes to every cell.
-fn steps_per_reader(size: Size, kind: Kind, how: Change, is_shuffled: Bool) -> Int {
-  var order = List<Int>.filled_by(size, position => position), rng = random.new(2)
-  if is_shuffled { rng.shuffle(edit order) }
-  few = steps_to_change_all(crowded(size, 100, kind), order, how)
-  many = steps_to_change_all(crowded(size, 600, kind), order, how)
+fn steps_per_reader(size: Size, kind: Kind, how: Change, order: Order) -> Int {
+  var rng = random.new(2)
+  positions = positions_in_order(size, order, edit rng)
+  few = steps_to_change_all(crowded(size, random_needs(100, kind, 0, size)), positions, how)
+  many = steps_to_change_all(crowded(size, random_needs(600, kind, 0, size)), positions, how)
   (many - few) / 500
 }
 
@@ -113,41 +123,42 @@ fn steps_per_reader(size: Size, kind: Kind, how: Change, is_shuffled: Bool) -> I
 test "a reader of 64 times as many cells costs at most 6 times as much" {
   kind = each(Kind.all)
   how = each(Change.all)
-  is_shuffled = each(false, true)
-  small = steps_per_reader(125, kind, how, is_shuffled)
-  expect small > 0 and steps_per_reader(8000, kind, how, is_shuffled) <= 6 * small
+  order = each(Order.forward, Order.shuffled)
+  small = steps_per_reader(125, kind, how, order)
+  expect small > 0 and steps_per_reader(8000, kind, how, order) <= 6 * small
 }
 
 // The steps of the costliest report, as a scheduler fills the worst blocker again and again.
 fn costliest_report(take array: WriteOnceArray<Int>) -> Int {
-  var most = 0
+  var meter = Meter {}
   for _ in 0..20 {
-    most = max(most, steps_of(() => _ = array.blockers(5)))
+    meter.measure(() => _ = array.blockers(5))
     if array.blockers(1).first() is some(worst) { _ = array.write(worst.position, 7) }
   }
 
-  most
+  meter.costliest
 }
 
 // With one reader of a range, all of its cells tie. With one of a list, the report isn't full.
 test "250 times the cells and 150 times the readers make a report at most 4 times as costly" {
   kind = each(Kind.all)
   readers = each(0, 1, 3000)
-  small = costliest_report(crowded(200, min(readers, 20), kind))
-  expect 0 < costliest_report(crowded(50_000, readers, kind)) <= 4 * small
+  small = costliest_report(crowded(200, random_needs(min(readers, 20), kind, 0, 200)))
+  large = costliest_report(crowded(50_000, random_needs(readers, kind, 0, 50_000)))
+  expect 0 < large <= 4 * small
 }
 
 // Fills 1,000 cells in this order, of which only the last settles anyone. Returns the steps of the
 // costliest write before it.
 fn costliest_idle_write(needs: [Need], order: [Int]) -> Int {
-  var array = WriteOnceArray<Int>.new(1000, id: 1), most = 0
+  var array = WriteOnceArray<Int>.new(1000, id: 1), meter = Meter {}
   tickets = wait_all(edit array, needs)
   for position in order[..999] {
-    most = max(most, steps_of(() => { expect array.write(position, 7) == [] }))
+    meter.measure(() => { expect array.write(position, 7) == [] })
   }
 
   expect array.write(order[999], 7) == tickets
-  most
+  meter.costliest
 }
 
 test "300 times the readers of one range don't slow a write that settles nobody" {
@@ -166,8 +177,7 @@ test "300 times the readers of different ranges don't slow a write that settles 
 }
 
 fn steps_to_settle_one_among(readers: Size) -> Int {
-  var array = WriteOnceArray<Int>.new(1000, id: 1)
-  for _ in 0..readers { _ = wait(edit array, :range(0, 1000)) }
+  var array = crowded(1000, List.filled(readers, Need.range(0, 1000)))
   ticket = wait(edit array, :range(0, 1))
   steps_of(() => { expect array.write(0, 7) == [ticket] })
 }
@@ -191,6 +201,10 @@ fn range_in(shape: Shape, edit rng: random.Rng) -> Need {
   }
 }
 
+fn ranges_in(shape: Shape, readers: Size, edit rng: random.Rng) -> List<Need> {
+  List.filled_by(readers, _ => range_in(shape, edit rng))
+}
+
 data Cost { steps: Int, settled: Int }
 
 // Changes every cell, under this many readers of ranges. As many again have come and canceled, and
@@ -202,17 +216,17 @@ fn costs_under(
   failure_rate: F64,
   seed: u32,
 ) -> List<Cost> {
-  var array = crowded(400, 3, :any_of), rng = random.new(seed)
+  var array = crowded(400, random_needs(3, :any_of, 0, 400)), rng = random.new(seed)
   changes = positions_in_order(400, order, edit rng).map(
     position => (position, if rng.chance(failure_rate) { Change.failure } else { Change.write })
   )
-  tickets = List.filled_by(2 * readers, _ => wait(edit array, range_in(shape, edit rng)))
+  tickets = wait_all(edit array, ranges_in(shape, 2 * readers, edit rng))
   for ticket in tickets[..readers] { array.cancel(ticket) }
 
   changes.map(((position, how)) => {
-    start = steps_so_far()
-    settled = change(edit array, position, how)
-    Cost { steps: steps_so_far() - start, settled }
+    var settled = 0
+    steps = steps_of(() => settled = change(edit array, position, how))
+    Cost { steps, settled }
   })
 }
 
@@ -246,9 +260,9 @@ test "a write that settles one range may be the one that shrinks the tables" {
 // The steps that it takes a reader of a range to come and go among this many. The costliest tenth
 // of the tries are left out, since a few may rebuild a table.
 fn steps_to_come_and_go(readers: Size, shape: Shape) -> Int {
-  var array = WriteOnceArray<Int>.new(400, id: 1), rng = random.new(1)
-  visitors = List.filled_by(100, _ => range_in(shape, edit rng))
-  for _ in 0..readers { _ = wait(edit array, range_in(shape, edit rng)) }
+  var rng = random.new(1)
+  visitors = ranges_in(shape, 100, edit rng)
+  var array = crowded(400, ranges_in(shape, readers, edit rng))
   costs = visitors.map(need => steps_of(() => { expect array.cancel(wait(edit array, need)) }))
   costs.sorted()[89]
 }
@@ -261,13 +275,13 @@ test "300 times the readers of the same cells barely slow registering and cancel
 // Each reader needs a cell of its own and the last one. Returns the steps of the costliest write to
 // the first 3,000 cells.
 fn costliest_write_among_lists(readers: Size) -> Int {
-  var array = WriteOnceArray<Int>.new(3001, id: 1), most = 0
-  for position in 0..readers { _ = wait(edit array, :positions([position, 3000])) }
+  needs = List.filled_by(readers, position => Need.positions([position, 3000]))
+  var array = crowded(3001, needs), meter = Meter {}
   for position in 0..3000 {
-    most = max(most, steps_of(() => { expect array.write(position, 7) == [] }))
+    meter.measure(() => { expect array.write(position, 7) == [] })
   }
 
-  most
+  meter.costliest
 }
 
 test "a write that settles nobody doesn't shrink the table of other cells' lists" {
@@ -276,9 +290,8 @@ test "a write that settles nobody doesn't shrink the table of other cells' lists
 
 // The steps of three questions about an array that was filled backward, but for three cells.
 fn steps_to_ask(size: Size, readers: Size) -> List<Int> {
-  var array = WriteOnceArray<Int>.new(size, id: 1), costs = List<Int>()
   whole = Need.range(0, size)
-  for _ in 0..readers { _ = wait(edit array, whole) }
+  var array = crowded(size, List.filled(readers, whole)), costs = List<Int>()
   for position in reverse 0..size {
     if position is not 100..=102 { _ = array.write(position, 7) }
   }
@@ -314,8 +327,7 @@ test "250 times the cells and 150 times the readers make a question at most 6 ti
 // the cells are in each state, and they changed in a shuffled order.
 fn steps_per_position(size: Size) -> Int {
   var array = WriteOnceArray<Int>.new(size, id: 1), rng = random.new(1), most = 0
-  var order = List<Int>.filled_by(size, position => position)
-  rng.shuffle(edit order)
+  order = positions_in_order(size, :shuffled, edit rng)
   for turn, position in order[..size * 2 / 3] {
     _ = change(edit array, position, Change.all[turn % 2])
   }
@@ -324,14 +336,13 @@ fn steps_per_position(size: Size) -> Int {
     met = Need.any_of(count, 1, size - 1)
     impossible = Need.any_of(size - 2 - count, 1, size - 1)
     listed = Need.positions(order.last_items(count) + order.first_items(count))
-    costs = [
-      steps_of(() => { expect array.explain(met) is :met(_) }),
-      steps_of(() => { expect array.explain(impossible) is :impossible(_) }),
-      steps_of(() => _ = array.progress(met, limit: count)),
-      steps_of(() => _ = array.explain(listed)),
-      steps_of(() => _ = array.progress(listed, limit: size)),
-    ]
-    for cost in costs { most = max(most, cost / (count + 1)) }
+    var meter = Meter {}
+    meter.measure(() => { expect array.explain(met) is :met(_) })
+    meter.measure(() => { expect array.explain(impossible) is :impossible(_) })
+    meter.measure(() => _ = array.progress(met, limit: count))
+    meter.measure(() => _ = array.explain(listed))
+    meter.measure(() => _ = array.progress(listed, limit: size))
+    most = max(most, meter.costliest / (count + 1))
   }
 
   most
@@ -343,12 +354,12 @@ test "100 times the cells make each position that a question returns at most 3 t
 }
 
 fn costliest_failure_with_a_reason(size: Size) -> Int {
-  var array = WriteOnceArray<Int>.new(size, id: 1), most = 0
+  var array = WriteOnceArray<Int>.new(size, id: 1), meter = Meter {}
   for position in 0..size {
-    most = max(most, steps_of(() => _ = array.mark_failed(position, "disk full")))
+    meter.measure(() => _ = array.mark_failed(position, "disk full"))
   }
 
-  most
+  meter.costliest
 }
 
 test "no failure pays for the reasons of those before it" {
@@ -358,7 +369,7 @@ test "no failure pays for the reasons of those before it" {
 // The steps of filling 2,000 cells from the top down, by runs of this length or by their single
 // writes. Every seventh cell is filled already.
 fn steps_to_fill(kind: Kind, length: Size, is_by_runs: Bool) -> Int {
-  var array = crowded(2000, 600, kind), values = List.filled(length, 7)
+  var array = crowded(2000, random_needs(600, kind, 0, 2000)), values = List.filled(length, 7)
   for position in 0..2000 by 7 { _ = array.write(position, 7) }
   steps = steps_of(
     () => for run in reverse 0..2000 / length {
@@ -383,8 +394,7 @@ test "a run of any length costs at most twice as much as its single writes" {
 
 // The steps of a run that settles nobody, of its repeat and of a run that's refused.
 fn steps_of_idle_runs(size: Size, readers: Size) -> List<Int> {
-  var array = WriteOnceArray<Int>.new(size, id: 1)
-  for _ in 0..readers { _ = wait(edit array, :range(0, size)) }
+  var array = crowded(size, List.filled(readers, Need.range(0, size)))
   [
     steps_of(() => { expect array.write_run(5, [7, 7, 7]) == [] }),
     steps_of(() => { expect array.write_run(5, [7, 7, 7]) == [] }),
