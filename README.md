@@ -190,7 +190,7 @@ The proofs stop at these places:
 
 | What | Where |
 |-|-|
-| No write or failure pays for the ranges that it doesn't settle, or visits the readers of other cells. `blockers`, `progress` and `explain` scan neither the cells nor the tickets. A run costs about what its single writes do. Every step is counted, as the readers and the cells grow. | [tests/work.tests](tests/work.tests) |
+| No write or failure pays for the ranges that it doesn't settle, or visits the readers of other cells. `blockers`, `progress` and `explain` scan neither the cells nor the tickets. A run costs about what its single writes do. Every step is counted, as the readers and the cells grow. | [tests/work/](tests/work/) |
 | The room that tickets took is given back, over many rounds and after a crowd has left. An array of Ints takes under 200 bytes a cell. | [tests/memory.tests](tests/memory.tests) |
 | Every answer, including `waiting_count`, agrees with a plain model that checks every waiter. | [tests/model.tests](tests/model.tests) |
 | Workers that race through a lock each get the right answers. | [tests/sharing.tests](tests/sharing.tests) |
