@@ -13,7 +13,7 @@ type Readers {
   // The readers of ranges. They stay out of the countdowns, where a change that settles none of
   // them could visit them all, or rebuild a table that holds them.
   ranges: Ranges,
-  runs: Runs,
+  stretches: Stretches,
   // Any other reader has a watch in both countdowns, and the first to end settles it.
   fills: Countdown,
   failures: Countdown,
@@ -34,7 +34,7 @@ fn Readers.new(size: Size, array_id: Int) -> Readers {
   Readers {
     array_id,
     ranges: Ranges.new(size),
-    runs: Runs.new(size),
+    stretches: Stretches.new(size),
     fills: Countdown.new(size),
     failures: Countdown.new(size),
     demand: Demand.new(size),
@@ -152,7 +152,12 @@ fn Readers.mark(
 
   proof counts_decide_waiters(@waiting, after)
   counted = if state == :filled { @fills.mark(position) } else { @failures.mark(position) }
-  search: Search = if state == :filled { :within(@runs.fill(position)) } else { :around(position) }
+  search: Search = if state == :filled {
+    :within(@stretches.fill(position))
+  } else {
+    :around(position)
+  }
+
   proof search_decides_ranges(old self, search, before, position, state)
   merged(counted, @ranges.take_all(search))
 }

@@ -12,7 +12,7 @@ import ./index/counters { has_no_repeats, unmarked_count }
 import ./index/demand { Demand }
 import ./index/ranges { Ranges, Search }
 import ./index/room { Room }
-import ./index/runs { Runs, Span }
+import ./index/stretches { Span, Stretches }
 import ./index/timeline { Timeline }
 
 part meaning

@@ -72,7 +72,7 @@ pub fn of_range(size: Size, from: Size, to: Size) -> List<Block> {
       times_held(blocks, size + position) + times_held_in(low, high, size + position)
         == Int(from <= position < to)
     } by {
-      run_moves_up(was_low, was_high, size + position)
+      row_moves_up(was_low, was_high, size + position)
     }
   }
 
@@ -175,7 +175,7 @@ pub proof fn one_holder(size: Int, cover: [Block], position: Int, a: Block, b: B
   }
 }
 
-// How many of the blocks in low..high hold `inner`.
+// How many of the blocks in the row low..high hold `inner`.
 spec fn times_held_in(low: Int, high: Int, inner: Int) -> Int {
   claim if inner < low or high <= low { result == 0 }
 
@@ -186,30 +186,30 @@ spec fn times_held_in(low: Int, high: Int, inner: Int) -> Int {
   }
 }
 
-proof fn run_splits(low: Int, high: Int, inner: Int) {
+proof fn row_splits(low: Int, high: Int, inner: Int) {
   require low < high
   claim times_held_in(low, high, inner)
     == Int(holds(low, inner)) + times_held_in(low + 1, high, inner)
   claim times_held_in(low, high, inner)
     == Int(holds(high - 1, inner)) + times_held_in(low, high - 1, inner)
 
-  if inner >= root { run_splits(low, high, inner / 2) }
+  if inner >= root { row_splits(low, high, inner / 2) }
 }
 
-proof fn run_halves(low: Int, high: Int, inner: Int) {
+proof fn row_halves(low: Int, high: Int, inner: Int) {
   require low % 2 == 0, high % 2 == 0, 2 <= low <= high
   claim times_held_in(low, high, inner) == times_held_in(low / 2, high / 2, inner / 2)
 }
 
 // One pass of the loop in `of_range`.
-proof fn run_moves_up(low: Int, high: Int, inner: Int) {
+proof fn row_moves_up(low: Int, high: Int, inner: Int) {
   require root <= low < high, high <= 2 * inner
   claim times_held_in(low, high, inner)
     == Int(low % 2 == 1 and holds(low, inner))
       + Int(high % 2 == 1 and holds(high - 1, inner))
       + times_held_in((low + 1) / 2, high / 2, inner)
 
-  run_splits(low, high, inner)
-  if high % 2 == 1 { run_splits(low + low % 2, high, inner) }
-  run_halves(low + low % 2, high - high % 2, inner)
+  row_splits(low, high, inner)
+  if high % 2 == 1 { row_splits(low + low % 2, high, inner) }
+  row_halves(low + low % 2, high - high % 2, inner)
 }

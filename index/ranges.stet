@@ -8,7 +8,7 @@ must not panic
 import ./counters { has_no_repeats }
 import ./points { Points }
 import ./room { Room }
-import ./runs { Span }
+import ./stretches { Span }
 
 pub type Search = within(Span) | around(Size)
 

@@ -16,8 +16,8 @@ spec fn Readers.has_marks_of(self, states: [State]) -> Bool {
   @fills.marks() == marks_of(states, :filled)
     and @failures.marks() == marks_of(states, :failed)
     and @ranges.size() == states.size
-    and @runs.size() == states.size
-    and every position, state in states { @runs.has(position) == (state == :filled) }
+    and @stretches.size() == states.size
+    and every position, state in states { @stretches.has(position) == (state == :filled) }
 }
 
 spec fn has_gaps_of(demand: Demand, states: [State]) -> Bool {
@@ -81,7 +81,7 @@ spec fn Readers.has_removed_just(self, before: Readers, numbers: [Int]) -> Bool 
   @array_id == before.array_id
     and @tickets_issued == before.tickets_issued
     and @ranges.size() == before.ranges.size()
-    and identical(@runs, before.runs)
+    and identical(@stretches, before.stretches)
     and @fills.marks() == before.fills.marks()
     and @failures.marks() == before.failures.marks()
     and every number: Int {
@@ -110,11 +110,11 @@ proof fn counts_decide_waiters(waiting: Map<Int, Waiter>, states: [State]) {
 // Whether this is the search for a cell's change to `state`, which leaves the cells as `after`.
 spec fn is_search_for(search: Search, position: Int, state: State, after: [State]) -> Bool {
   match search {
-    :within(run) => state == :filled
-      and run.from <= position < run.to <= after.size
-      and (every each in run.from..run.to { after[each] == :filled })
-      and after.get(run.from - 1) != :filled
-      and after.get(run.to) != :filled
+    :within(stretch) => state == :filled
+      and stretch.from <= position < stretch.to <= after.size
+      and (every each in stretch.from..stretch.to { after[each] == :filled })
+      and after.get(stretch.from - 1) != :filled
+      and after.get(stretch.to) != :filled
     :around(failed) => state == :failed and failed == position
   }
 }

@@ -60,7 +60,8 @@ fn random_need(edit rng: random.Rng) -> Need {
   }
 }
 
-type Run {
+// The array, beside what the plan says that it should hold by now.
+type Trial {
   plan: Plan,
   array: WriteOnceArray<Int>,
   // The cells whose turns are before this one have changed.
@@ -73,7 +74,7 @@ type Run {
   readers: List<Size>,
 }
 
-fn Run.register(edit self, need: Need) {
+fn Trial.register(edit self, need: Need) {
   @check_questions(need)
   fate = @plan.fate_of(need)
   match @array.register(need) {
@@ -90,18 +91,18 @@ fn Run.register(edit self, need: Need) {
 }
 
 // Returns false if the ticket had already ended.
-fn Run.end(edit self, ticket: Ticket) -> Bool {
+fn Trial.end(edit self, ticket: Ticket) -> Bool {
   need = @waiting.swap_remove(ticket) else return false
   for position in positions_of(need) { @readers[position] -= 1 }
   @check_questions(need)
   true
 }
 
-fn Run.cancel(edit self, ticket: Ticket) {
+fn Trial.cancel(edit self, ticket: Ticket) {
   if @array.cancel(ticket) != @end(ticket) { panic("a cancel got the wrong answer") }
 }
 
-fn Run.change_next_cell(edit self) {
+fn Trial.change_next_cell(edit self) {
   position = @plan.order[@turn]
   settled = if @plan.will_fail[position] {
     @array.mark_failed(position, reason_for(position))
@@ -115,9 +116,9 @@ fn Run.change_next_cell(edit self) {
   if @array.waiting_count() != @waiting.size { panic("the wrong number of tickets are waiting") }
 }
 
-fn Run.is_missing(self, position: Int) -> Bool { @plan.turns[position] >= @turn }
+fn Trial.is_missing(self, position: Int) -> Bool { @plan.turns[position] >= @turn }
 
-fn Run.check_questions(self, need: Need) {
+fn Trial.check_questions(self, need: Need) {
   fate = @plan.fate_of(need)
   if @array.explain(need) != if fate.turn < @turn { fate.explanation } else { :undecided } {
     panic("an explanation is wrong")
@@ -135,7 +136,7 @@ fn Run.check_questions(self, need: Need) {
   }
 }
 
-fn Run.check_worst_blocker(self) {
+fn Trial.check_worst_blocker(self) {
   worst = @array.blockers(1).first()
   if (worst is none) != @waiting.is_empty() { panic("only a waiting ticket has a blocker") }
   if worst is some(blocker)
@@ -144,7 +145,7 @@ fn Run.check_worst_blocker(self) {
   }
 }
 
-fn Run.check_ranking(self) {
+fn Trial.check_ranking(self) {
   var blockers = List<Blocker>()
   for position, readers in @readers {
     if readers > 0 and @is_missing(position) { blockers.push(Blocker { position, readers }) }
@@ -156,23 +157,23 @@ fn Run.check_ranking(self) {
 
 fn main() {
   var rng = random.new(1)
-  var run = Run {
+  var trial = Trial {
     plan: Plan.new(edit rng),
     array: WriteOnceArray<Int>.new(size, id: 1),
     due: List.filled(size, List<Ticket>()),
     readers: List<Size>.filled(size, 0),
   }
 
-  for _ in 0..30_000 { run.register(random_need(edit rng)) }
+  for _ in 0..30_000 { trial.register(random_need(edit rng)) }
   for turn in 0..size {
-    if rng.chance(0.07) { run.register(random_need(edit rng)) }
-    if rng.chance(0.03) { run.cancel(run.issued[rng.below(run.issued.size)]) }
-    if turn % 100_000 == 0 { run.check_ranking() }
-    if turn == size / 2 { run.check_questions(:positions(copy run.plan.order)) }
-    run.change_next_cell()
-    run.check_worst_blocker()
+    if rng.chance(0.07) { trial.register(random_need(edit rng)) }
+    if rng.chance(0.03) { trial.cancel(trial.issued[rng.below(trial.issued.size)]) }
+    if turn % 100_000 == 0 { trial.check_ranking() }
+    if turn == size / 2 { trial.check_questions(:positions(copy trial.plan.order)) }
+    trial.change_next_cell()
+    trial.check_worst_blocker()
   }
 
-  if not run.waiting.is_empty() { panic("a ticket was left waiting") }
-  run.check_questions(:any_of(run.plan.will_fail.count(will_fail => not will_fail), 0, size))
+  if not trial.waiting.is_empty() { panic("a ticket was left waiting") }
+  trial.check_questions(:any_of(trial.plan.will_fail.count(will_fail => not will_fail), 0, size))
 }

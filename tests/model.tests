@@ -263,7 +263,7 @@ fn random_step(size: Size, failure_rate: F64, edit rng: random.Rng) -> Step {
   }
 }
 
-test "a long run of random calls agrees with the model" (seed: u32) {
+test "a long series of random calls agrees with the model" (seed: u32) {
   var rng = random.new(seed)
   size = 1 + rng.below(70)
   failure_rate = [0.0, 0.03, 0.3, 0.9][rng.below(4)]
