@@ -122,8 +122,8 @@ pub spec fn WriteOnceArray.mentions(self, ticket: Ticket) -> Bool {
   ticket.array_id == @id()
     and (@readers.waiting.has(ticket.number)
       or @readers.ranges.mentions(ticket.number)
-      or @readers.fills.mentions(ticket.number)
-      or @readers.failures.mentions(ticket.number))
+      or @readers.fill_countdown.mentions(ticket.number)
+      or @readers.failure_countdown.mentions(ticket.number))
 }
 
 // Whether these are in the order they were registered, with no repeats.
@@ -172,10 +172,10 @@ pub spec fn WriteOnceArray.readers_of(self, position: Int) -> Int {
 }
 
 // The positions of the filled cells, in the order of the writes that filled them.
-pub spec fn WriteOnceArray.fill_order(self) -> [Int] { @fills.order }
+pub spec fn WriteOnceArray.fill_order(self) -> [Int] { @fill_timeline.order }
 
 // The positions of the failed cells, in the order they failed.
-pub spec fn WriteOnceArray.failure_order(self) -> [Int] { @failures.order }
+pub spec fn WriteOnceArray.failure_order(self) -> [Int] { @failure_timeline.order }
 
 // Whether the cells that have changed since then come after those that already had.
 pub spec fn WriteOnceArray.keeps_order_of(self, before: WriteOnceArray<T>) -> Bool {

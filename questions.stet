@@ -29,8 +29,8 @@ pub fn WriteOnceArray.progress(self, need: Need, limit: Size) -> Progress fails 
 
   goal = need.goal(@size())
   proof goal_counts_states(goal, need, @states())
-  filled = rest_of(goal.width, @readers.fills.unmarked_in(goal.cover))
-  failed = rest_of(goal.width, @readers.failures.unmarked_in(goal.cover))
+  filled = rest_of(goal.width, @readers.fill_countdown.unmarked_in(goal.cover))
+  failed = rest_of(goal.width, @readers.failure_countdown.unmarked_in(goal.cover))
   Progress {
     filled,
     failed,
@@ -95,13 +95,13 @@ pub fn WriteOnceArray.explain(self, need: Need) -> Explanation fails NeedError {
   proof need_is_decided(self, need)
   proof counts_decide_need(need, @states())
   proof goal_counts_states(goal, need, @states())
-  filled = rest_of(goal.width, @readers.fills.unmarked_in(goal.cover))
-  if filled >= goal.count { return :met(earliest(@fills, need, goal.count)) }
+  filled = rest_of(goal.width, @readers.fill_countdown.unmarked_in(goal.cover))
+  if filled >= goal.count { return :met(earliest(@fill_timeline, need, goal.count)) }
 
-  failed = rest_of(goal.width, @readers.failures.unmarked_in(goal.cover))
+  failed = rest_of(goal.width, @readers.failure_countdown.unmarked_in(goal.cover))
   spare = rest_of(goal.width, goal.count)
   if failed <= spare { return :undecided }
-  :impossible(@with_reasons(earliest(@failures, need, spare + 1)))
+  :impossible(@with_reasons(earliest(@failure_timeline, need, spare + 1)))
 }
 
 fn earliest(timeline: Timeline, need: Need, limit: Size) -> List<Int> {

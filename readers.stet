@@ -15,8 +15,8 @@ type Readers {
   ranges: Ranges,
   stretches: Stretches,
   // Any other reader has a watch in both countdowns, and the first to end settles it.
-  fills: Countdown,
-  failures: Countdown,
+  fill_countdown: Countdown,
+  failure_countdown: Countdown,
   demand: Demand,
 }
   claim every position in 0..@demand.size() {
@@ -35,8 +35,8 @@ fn Readers.new(size: Size, array_id: Int) -> Readers {
     array_id,
     ranges: Ranges.new(size),
     stretches: Stretches.new(size),
-    fills: Countdown.new(size),
-    failures: Countdown.new(size),
+    fill_countdown: Countdown.new(size),
+    failure_countdown: Countdown.new(size),
     demand: Demand.new(size),
   }
 }
@@ -64,8 +64,8 @@ fn Readers.add(
   if need is :range(from, to) {
     @ranges.add(number, Span { from, to })
   } else {
-    @fills.watch(number, Target { cover: goal.cover, spare: goal.width - goal.count })
-    @failures.watch(number, Target { cover: goal.cover, spare: goal.count - 1 })
+    @fill_countdown.watch(number, Target { cover: goal.cover, spare: goal.width - goal.count })
+    @failure_countdown.watch(number, Target { cover: goal.cover, spare: goal.count - 1 })
   }
 
   @demand.add_reader(goal.cover)
@@ -90,8 +90,8 @@ fn Readers.remove(edit self, number: Int) -> ignorable Bool {
   @room.fit_map(edit @waiting)
   @demand.remove_reader(waiter.goal.cover)
   @ranges.remove(number)
-  @fills.forget(number)
-  @failures.forget(number)
+  @fill_countdown.forget(number)
+  @failure_countdown.forget(number)
   true
 }
 
@@ -151,7 +151,12 @@ fn Readers.mark(
   claim every j in 0..result.size, i in 0..j { result[i] < result[j] }
 
   proof counts_decide_waiters(@waiting, after)
-  counted = if state == :filled { @fills.mark(position) } else { @failures.mark(position) }
+  counted = if state == :filled {
+    @fill_countdown.mark(position)
+  } else {
+    @failure_countdown.mark(position)
+  }
+
   search: Search = if state == :filled {
     :within(@stretches.fill(position))
   } else {

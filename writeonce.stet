@@ -66,14 +66,15 @@ pub type WriteOnceArray<T: Owned> {
   cells: List<Cell<T>>,
   readers: Readers,
   // The order in which the cells were filled, and in which they failed.
-  fills: Timeline,
-  failures: Timeline,
+  fill_timeline: Timeline,
+  failure_timeline: Timeline,
 }
   // Nobody is left waiting for a need that's met or impossible.
   claim @readers.are_undecided(@states())
   claim @readers.are_indexed(@states())
   claim has_gaps_of(@readers.demand, @states())
-  claim records(@fills, @states(), :filled) and records(@failures, @states(), :failed)
+  claim records(@fill_timeline, @states(), :filled)
+  claim records(@failure_timeline, @states(), :failed)
   // A cell that's filled or failed never changes.
   claim every pub method { @keeps_cells_of(old self) }
   claim every pub method { @keeps_order_of(old self) }
@@ -96,8 +97,8 @@ pub fn WriteOnceArray.new(size: Size, id: Int) -> WriteOnceArray<T> {
   WriteOnceArray {
     cells: List.filled_by(size, _ => Cell<T>.missing),
     readers: Readers.new(size, id),
-    fills: Timeline.new(size),
-    failures: Timeline.new(size),
+    fill_timeline: Timeline.new(size),
+    failure_timeline: Timeline.new(size),
   }
 }
 
@@ -193,8 +194,8 @@ pub fn WriteOnceArray.register(edit self, take need: Need) -> Registration fails
 
   goal = need.goal(@cells.size)
   proof goal_decides_need(goal, need, @states())
-  if @readers.fills.unmarked_in(goal.cover) <= goal.width - goal.count { return :ready }
-  if @readers.failures.unmarked_in(goal.cover) < goal.count { return :impossible }
+  if @readers.fill_countdown.unmarked_in(goal.cover) <= goal.width - goal.count { return :ready }
+  if @readers.failure_countdown.unmarked_in(goal.cover) < goal.count { return :impossible }
   :waiting(@readers.add(need, goal, proof_only(@states())))
 }
 
@@ -234,7 +235,7 @@ pub fn WriteOnceArray.write<T: Owned + Equal>(
   if @state(position) != :missing { return [] }
 
   @cells[position] = :filled(value)
-  @fills.record(position)
+  @fill_timeline.record(position)
   @readers.settle(position, :filled, proof_only((old self).states()))
 }
 
@@ -366,7 +367,7 @@ pub fn WriteOnceArray.mark_failed(edit self, position: Int, reason: Str = "") ->
   }
 
   @cells[position] = if reason.is_empty() { :failed } else { :failed_for(Box.of(copy reason)) }
-  @failures.record(position)
+  @failure_timeline.record(position)
   @readers.settle(position, :failed, proof_only((old self).states()))
 }
 

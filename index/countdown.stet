@@ -110,7 +110,7 @@ fn count_rings(edit watches: Map<Int, Watch>, rung: [Int], edit counters: Counte
   claim every id: Int { counters.subscriptions.has(id) == watches.has(id) }
   claim every id, watch in watches { watch.is_armed(id, counters, 0) }
   claim counters.marks == old counters.marks
-  claim has_ended_just(watches, old watches, result, counters.marks)
+  claim has_retired_just(watches, old watches, result, counters.marks)
 
   var reached = List<Int>()
   for at, id in rung {
@@ -122,7 +122,7 @@ fn count_rings(edit watches: Map<Int, Watch>, rung: [Int], edit counters: Counte
     invariant every each in rung[at..] { watches.has(each) }
     invariant every each: Int { counters.subscriptions.has(each) == watches.has(each) }
     invariant counters.marks == old counters.marks
-    invariant has_ended_just(watches, old watches, reached, counters.marks)
+    invariant has_retired_just(watches, old watches, reached, counters.marks)
 
     if count_ring(edit watches, id, edit counters) { reached.push(id) }
   }
@@ -198,17 +198,17 @@ spec fn Watch.is_armed(self, id: Int, counters: Counters, unheard: Int) -> Bool 
 }
 
 // Just these watches are gone. Each is listed once, and had reached its target.
-spec fn has_ended_just(
+spec fn has_retired_just(
   watches: Map<Int, Watch>,
   before: Map<Int, Watch>,
-  ended: [Int],
+  reached: [Int],
   marks: [Bool],
 ) -> Bool {
   (every id: Int {
-    watches.get(id)?.target == if ended.has(id) { none } else { before.get(id)?.target }
+    watches.get(id)?.target == if reached.has(id) { none } else { before.get(id)?.target }
   })
-    and (every id in ended {
+    and (every id in reached {
       before.get(id) is some(watch) and watch.target.is_reached(marks)
     })
-    and has_no_repeats(ended)
+    and has_no_repeats(reached)
 }

@@ -43,8 +43,8 @@ pub proof fn need_is_decided<T: Owned>(array: WriteOnceArray<T>, need: Need) {
 
   spec states = array.states()
   counts_decide_need(need, states)
-  timeline_counts_state(array.fills, need, states, :filled)
-  timeline_counts_state(array.failures, need, states, :failed)
+  timeline_counts_state(array.fill_timeline, need, states, :filled)
+  timeline_counts_state(array.failure_timeline, need, states, :failed)
 }
 
 proof fn part_grows(need: Need, order: [Int], longer: [Int]) {

@@ -13,8 +13,8 @@ spec fn Readers.are_indexed(self, states: [State]) -> Bool {
 }
 
 spec fn Readers.has_marks_of(self, states: [State]) -> Bool {
-  @fills.marks() == marks_of(states, :filled)
-    and @failures.marks() == marks_of(states, :failed)
+  @fill_countdown.marks() == marks_of(states, :filled)
+    and @failure_countdown.marks() == marks_of(states, :failed)
     and @ranges.size() == states.size
     and @stretches.size() == states.size
     and every position, state in states { @stretches.has(position) == (state == :filled) }
@@ -42,10 +42,10 @@ spec fn Readers.watches(self, number: Int, waiter: Waiter) -> Bool {
 }
 
 spec fn Readers.watches_goal(self, number: Int, goal: Goal) -> Bool {
-  @fills.target(number) is some(filled)
+  @fill_countdown.target(number) is some(filled)
     and filled.cover == goal.cover
     and filled.spare == goal.width - goal.count
-    and @failures.target(number) is some(failed)
+    and @failure_countdown.target(number) is some(failed)
     and failed.cover == goal.cover
     and failed.spare == goal.count - 1
 }
@@ -55,7 +55,7 @@ spec fn Readers.is_unwatched(self, number: Int) -> Bool {
 }
 
 spec fn Readers.is_uncounted(self, number: Int) -> Bool {
-  @fills.target(number) is none and @failures.target(number) is none
+  @fill_countdown.target(number) is none and @failure_countdown.target(number) is none
 }
 
 // Whether a cell's change to `state`, which leaves the cells as `after`, should settle a ticket.
@@ -73,8 +73,8 @@ spec fn Readers.has_unwatched_just(self, before: Readers, numbers: [Int]) -> Boo
 
 spec fn Readers.has_same_watches(self, before: Readers, number: Int) -> Bool {
   @ranges.span(number) == before.ranges.span(number)
-    and @fills.target(number) == before.fills.target(number)
-    and @failures.target(number) == before.failures.target(number)
+    and @fill_countdown.target(number) == before.fill_countdown.target(number)
+    and @failure_countdown.target(number) == before.failure_countdown.target(number)
 }
 
 spec fn Readers.has_removed_just(self, before: Readers, numbers: [Int]) -> Bool {
@@ -82,8 +82,8 @@ spec fn Readers.has_removed_just(self, before: Readers, numbers: [Int]) -> Bool 
     and @tickets_issued == before.tickets_issued
     and @ranges.size() == before.ranges.size()
     and identical(@stretches, before.stretches)
-    and @fills.marks() == before.fills.marks()
-    and @failures.marks() == before.failures.marks()
+    and @fill_countdown.marks() == before.fill_countdown.marks()
+    and @failure_countdown.marks() == before.failure_countdown.marks()
     and every number: Int {
       if numbers.has(number) and before.waiting.has(number) {
         not @waiting.has(number) and @is_unwatched(number)
@@ -145,8 +145,8 @@ proof fn undecided_goal(readers: Readers, goal: Goal, need: Need, states: [State
   require readers.has_marks_of(states), goal.stands_for(need, states.size)
   require not need.is_met(states), not need.is_impossible(states)
   claim goal.count > 0
-  claim unmarked_count(readers.fills.marks(), goal.cover) > goal.width - goal.count
-  claim unmarked_count(readers.failures.marks(), goal.cover) >= goal.count
+  claim unmarked_count(readers.fill_countdown.marks(), goal.cover) > goal.width - goal.count
+  claim unmarked_count(readers.failure_countdown.marks(), goal.cover) >= goal.count
 
   goal_decides_need(goal, need, states)
   goal_counts_states(goal, need, states)
