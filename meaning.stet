@@ -207,7 +207,7 @@ pub spec fn Need.part_of(self, order: [Int]) -> [Int] {
 pub spec fn Need.lacks_first(self, states: [State], lowest: [Int], limit: Int) -> Bool {
   lowest.size <= limit
     and (every position in lowest { @includes(position) and states.get(position) == :missing })
-    and (every j in 0..lowest.size, i in 0..j { lowest[i] < lowest[j] })
+    and is_strictly_ascending(lowest)
     and every position, state in states {
       if @includes(position) and state == :missing and not lowest.has(position) {
         lowest.size == limit and every listed in lowest { listed < position }

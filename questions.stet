@@ -62,7 +62,7 @@ fn WriteOnceArray.lowest_missing(self, need: Need, limit: Size) -> List<Int> {
 // These positions, lowest first and once each, up to the limit.
 fn lowest_of(positions: [Int], limit: Size) -> List<Int> {
   claim result.size <= limit and every position in result { positions.has(position) }
-  claim every j in 0..result.size, i in 0..j { result[i] < result[j] }
+  claim is_strictly_ascending(result)
   claim every position in positions {
     result.has(position) or (result.size == limit and every listed in result { listed < position })
   }

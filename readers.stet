@@ -148,7 +148,7 @@ fn Readers.mark(
     result.has(number) == (old self).is_settled_by(number, state, after)
   }
 
-  claim every j in 0..result.size, i in 0..j { result[i] < result[j] }
+  claim is_strictly_ascending(result)
 
   proof counts_decide_waiters(@waiting, after)
   counted = if state == :filled {
@@ -174,7 +174,7 @@ fn merged(take numbers: List<Int>, others: [Int]) -> List<Int> {
     result.has(number) == ((old numbers).has(number) or others.has(number))
   }
 
-  claim every j in 0..result.size, i in 0..j { result[i] < result[j] }
+  claim is_strictly_ascending(result)
 
   numbers.extend(others)
   numbers.sort()

@@ -8,11 +8,12 @@ must terminate
 
 import ./index/blocks { Block, is_cover, times_held }
 import ./index/countdown { Countdown, Target }
-import ./index/counters { has_no_repeats, unmarked_count }
+import ./index/counters { unmarked_count }
 import ./index/demand { Demand }
 import ./index/ranges { Ranges, Search }
 import ./index/room { Room }
 import ./index/stretches { Span, Stretches }
+import ./index/terms { has_no_repeats, is_strictly_ascending }
 import ./index/timeline { Timeline }
 
 part meaning

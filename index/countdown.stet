@@ -9,10 +9,11 @@ must not panic
 
 import ./blocks { Block, is_cover }
 import ./counters {
-  Counters, Level, has_no_repeats, level_zero_counts, rings, rings_are_rounded_down,
-  rings_at_most_once, unmarked_count,
+  Counters, Level, level_zero_counts, rings, rings_are_rounded_down, rings_at_most_once,
+  unmarked_count,
 }
 import ./room { Room }
+import ./terms { has_no_repeats, is_strictly_ascending }
 
 // A target is reached when no more than `spare` of its cover's positions are unmarked.
 pub data Target { cover: List<Block>, spare: Size }
@@ -83,7 +84,7 @@ pub fn Countdown.mark(edit self, position: Size) -> List<Int> {
     @target(id) == if result.has(id) { none } else { (old self).target(id) }
   }
 
-  claim every j in 0..result.size, i in 0..j { result[i] < result[j] }
+  claim is_strictly_ascending(result)
 
   rung = @counters.mark(position)
   prove every id, watch in @watches { watch.is_armed(id, @counters, Int(rung.has(id))) } by {

@@ -7,6 +7,7 @@ must not panic
 
 import ./blocks { Block, holds, is_cover, times_held }
 import ./room { Room }
+import ./terms { has_no_repeats }
 
 part proofs/counters
 
@@ -340,10 +341,6 @@ pub spec fn rings(counts: [Size], cover: [Block], level: Level) -> Int {
 
 spec fn hears(listeners: Listeners, id: Int, alarm: Alarm) -> Bool {
   listeners.get(alarm) is some(audience) and audience.ids.has(id)
-}
-
-pub spec fn has_no_repeats(ids: [Int]) -> Bool {
-  every j in 0..ids.size, i in 0..j { ids[i] != ids[j] }
 }
 
 spec fn has_no_empty_audience(listeners: Listeners) -> Bool {

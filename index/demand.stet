@@ -6,6 +6,7 @@
 must not panic
 
 import ./blocks { Block, holds, is_cover, times_held }
+import ./terms { is_strictly_ascending }
 
 part proofs/demand
 
@@ -100,7 +101,7 @@ pub fn Demand.missing_in(self, from: Int, to: Int, limit: Size) -> List<Int> {
   proved require 0 <= from <= to <= @size()
   claim result.size <= limit
   claim every position in result { from <= position < to and @is_missing(position) }
-  claim every j in 0..result.size, i in 0..j { result[i] < result[j] }
+  claim is_strictly_ascending(result)
   claim every position in from..to {
     if @is_missing(position) and not result.has(position) {
       result.size == limit and every listed in result { listed < position }

@@ -5,10 +5,10 @@
 
 must not panic
 
-import ./counters { has_no_repeats }
 import ./points { Points }
 import ./room { Room }
 import ./stretches { Span }
+import ./terms { has_no_repeats }
 
 pub type Search = within(Span) | around(Size)
 

@@ -2,8 +2,8 @@
 
 must not panic
 
-import ./counters { has_no_repeats }
 import ./minima { Minima, unset }
+import ./terms { has_no_repeats }
 
 part proofs/timeline
 
