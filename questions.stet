@@ -29,8 +29,8 @@ pub fn WriteOnceArray.progress(self, need: Need, limit: Size) -> Progress fails 
 
   goal = need.goal(@size())
   proof goal_counts_states(goal, need, @states())
-  filled = rest_of(goal.width, @readers.fill_countdown.unmarked_in(goal.cover))
-  failed = rest_of(goal.width, @readers.failure_countdown.unmarked_in(goal.cover))
+  filled = @readers.filled_in(goal)
+  failed = @readers.failed_in(goal)
   Progress {
     filled,
     failed,
@@ -38,14 +38,6 @@ pub fn WriteOnceArray.progress(self, need: Need, limit: Size) -> Progress fails 
     more_needed: max(goal.count - filled, 0),
     missing_positions: @lowest_missing(need, limit),
   }
-}
-
-// An importer's release can't see that a plain subtraction fits, but it does prove this
-// requirement.
-fn rest_of(whole: Size, part: Int) -> Size {
-  proved require 0 <= part <= whole
-
-  whole - part
 }
 
 fn WriteOnceArray.lowest_missing(self, need: Need, limit: Size) -> List<Int> {
@@ -95,13 +87,12 @@ pub fn WriteOnceArray.explain(self, need: Need) -> Explanation fails NeedError {
   proof need_is_decided(self, need)
   proof counts_decide_need(need, @states())
   proof goal_counts_states(goal, need, @states())
-  filled = rest_of(goal.width, @readers.fill_countdown.unmarked_in(goal.cover))
-  if filled >= goal.count { return :met(earliest(@fill_timeline, need, goal.count)) }
-
-  failed = rest_of(goal.width, @readers.failure_countdown.unmarked_in(goal.cover))
-  spare = rest_of(goal.width, goal.count)
-  if failed <= spare { return :undecided }
-  :impossible(@with_reasons(earliest(@failure_timeline, need, spare + 1)))
+  match @readers.standing(goal) {
+    :undecided => :undecided
+    :met => :met(earliest(@fill_timeline, need, goal.count))
+    :impossible =>
+      :impossible(@with_reasons(earliest(@failure_timeline, need, goal.fatal_failures())))
+  }
 }
 
 fn earliest(timeline: Timeline, need: Need, limit: Size) -> List<Int> {
@@ -122,7 +113,7 @@ fn WriteOnceArray.with_reasons(self, positions: [Int]) -> List<Failure> {
   positions.map(position => Failure { position, reason: reason_in(@reason(position)) })
 }
 
-// As with `rest_of`, the requirement is what an importer can prove.
+// As with `rest_of` in standing.stet, the requirement is what an importer can prove.
 fn reason_in(reason: Str?) -> Str {
   proved require reason is not none
 

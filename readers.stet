@@ -64,8 +64,10 @@ fn Readers.add(
   if need is :range(from, to) {
     @ranges.add(number, Span { from, to })
   } else {
-    @fill_countdown.watch(number, Target { cover: goal.cover, spare: goal.width - goal.count })
-    @failure_countdown.watch(number, Target { cover: goal.cover, spare: goal.count - 1 })
+    met = Target { cover: goal.cover, spare: goal.unfilled_when_met() }
+    @fill_countdown.watch(number, met)
+    impossible = Target { cover: goal.cover, spare: goal.unfailed_when_impossible() }
+    @failure_countdown.watch(number, impossible)
   }
 
   @demand.add_reader(goal.cover)

@@ -20,6 +20,7 @@ part meaning
 part needs
 part questions
 part readers
+part standing
 part proofs/needs
 part proofs/questions
 part proofs/readers
@@ -195,9 +196,11 @@ pub fn WriteOnceArray.register(edit self, take need: Need) -> Registration fails
 
   goal = need.goal(@cells.size)
   proof goal_decides_need(goal, need, @states())
-  if @readers.fill_countdown.unmarked_in(goal.cover) <= goal.width - goal.count { return :ready }
-  if @readers.failure_countdown.unmarked_in(goal.cover) < goal.count { return :impossible }
-  :waiting(@readers.add(need, goal, proof_only(@states())))
+  match @readers.standing(goal) {
+    :met => :ready
+    :impossible => :impossible
+    :undecided => :waiting(@readers.add(need, goal, proof_only(@states())))
+  }
 }
 
 // Fills a cell, and returns the tickets that this satisfies, in the order they were registered.

@@ -20,6 +20,14 @@ spec fn Readers.has_marks_of(self, states: [State]) -> Bool {
     and every position, state in states { @stretches.has(position) == (state == :filled) }
 }
 
+// Whether a goal's cells are in both countdowns, and its width allows for all that are unmarked.
+spec fn Readers.can_count(self, goal: Goal) -> Bool {
+  is_cover(@fill_countdown.marks().size, goal.cover)
+    and @failure_countdown.marks().size == @fill_countdown.marks().size
+    and unmarked_count(@fill_countdown.marks(), goal.cover) <= goal.width
+    and unmarked_count(@failure_countdown.marks(), goal.cover) <= goal.width
+}
+
 spec fn has_gaps_of(demand: Demand, states: [State]) -> Bool {
   demand.size() == states.size
     and every position, state in states { demand.is_missing(position) == (state == :missing) }
