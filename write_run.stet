@@ -54,6 +54,10 @@ fn WriteOnceArray.check_run<T: Owned + Equal>(self, first: Int, values: [T]) fai
 }
 
 // Does what `write` does with a value that it accepts, without comparing the value again.
+//
+// It never fails, since `check_run` has accepted the value. It only lists WriteError because
+// `same as` needs `write`'s own signature. Without that claim, it takes a long search to prove that
+// a run is its single writes.
 fn WriteOnceArray.write_checked<T: Owned + Equal>(
   edit self,
   position: Int,

@@ -214,8 +214,7 @@ pub fn WriteOnceArray.write<T: Owned + Equal>(
   claim never panics
 
   // A missing cell takes any value, and a filled one only its own. Nothing else is accepted.
-  claim succeeds
-    == ((old self).state(position) == :missing or (old self).get(position) == old value)
+  claim succeeds == (old self).accepts(position, old value)
   claim if fails error { error.describes(position, @state(position)) }
   claim if (old self).state(position) == :missing {
     identical(@get(position), some(old value))
@@ -227,13 +226,7 @@ pub fn WriteOnceArray.write<T: Owned + Equal>(
   }
 
   // It settles just the waiting tickets whose needs are now met.
-  claim if succeeds {
-    every ticket: Ticket {
-      result.has(ticket)
-        == ((old self).waiting_for(ticket) is some(need) and need.is_met(@states()))
-    }
-  }
-
+  claim if succeeds { @has_met_just(old self, result) }
   claim if succeeds { is_in_order(result) and @has_ended_just(old self, result) }
 
   @check_write(position, value)
