@@ -13,10 +13,13 @@ type Readers {
   // The readers of ranges. They stay out of the countdowns, where a change that settles none of
   // them could visit them all, or rebuild a table that holds them.
   ranges: Ranges,
+  // The filled cells that are side by side. A range is met once it lies within one stretch.
   stretches: Stretches,
-  // Any other reader has a watch in both countdowns, and the first to end settles it.
+  // These count the filled cells and the failed ones, for any need. A reader of a list or of any
+  // few has a watch in both, and the first to end settles it.
   fill_countdown: Countdown,
   failure_countdown: Countdown,
+  // The missing cells, and how many readers of any kind each is holding up.
   demand: Demand,
 }
   claim every position in 0..@demand.size() {
@@ -135,6 +138,10 @@ fn Readers.settle(
   tickets_of(@array_id, numbers)
 }
 
+// Tells both kinds of index about a cell's change, and returns the numbers of the tickets that it
+// settles, lowest first. A countdown gives the readers of lists and of any few. The readers of
+// ranges are searched for: within the stretch that a fill has joined, or around a failure. Each is
+// only taken out of the index that found it, so the caller has to remove it from the rest.
 fn Readers.mark(
   edit self,
   position: Size,
