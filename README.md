@@ -1,10 +1,17 @@
 # writeonce
 
-An array whose cells are each filled a single time, in any order, and which tells waiting readers
-when the cells they need are complete. Use it when many jobs each produce part of a result, and later
-jobs need to know when their inputs are ready.
+This package gives you an array whose cells are each filled a single time, in any order, and which
+tells you when a waiting reader has the cells that it needs. Use it when many jobs each produce part of
+a result, and later jobs need to know when their inputs are ready.
+
+## Getting started
 
 Add it to a Stet project with `stet add PATH/TO/THIS/FOLDER local/writeonce`.
+
+A reader registers a *need*, which says what cells it's waiting for, and gets a *ticket*. Each write
+returns the tickets whose needs it has met, so you know which readers can start. If a job gives up, mark
+its cell as failed, which returns the tickets whose needs have become impossible. Either way those
+tickets are *settled*, and wait no longer.
 
 ```stet
 import local/writeonce { WriteOnceArray }
@@ -27,6 +34,8 @@ fn main() {
 
 That prints `waiting on 0`, `hello` and `world`. [demo/main.stet](demo/main.stet) is a fuller program
 to start from, with several readers and a failure. `stet build demo/main.stet -o tmp/demo` builds it.
+Read [Limits](#limits) before you rely on the package. If you're going to change it,
+[index/README.md](index/README.md) maps the modules that it's built on.
 
 ## Needs
 
@@ -42,7 +51,7 @@ Positions count from 0, and a range leaves out its `to`.
 
 | Call | What it does |
 |-|-|
-| `WriteOnceArray<T>.new(size, id)` | Makes an array of missing cells. Its size is fixed. Its id is any Int that you choose. |
+| `WriteOnceArray<T>.new(size, id)` | Makes an array of missing cells. Its id is any Int that you choose. |
 | `id()` | Returns that id. A ticket has it too, as `array_id`, beside its `number`. |
 | `register(need)` | Returns `:waiting(ticket)`, or `:ready` or `:impossible` if there's nothing to wait for. It fails with a `NeedError` if the need doesn't fit the array. |
 | `write(position, value)` | Fills a cell, and returns the tickets that this satisfies. |
@@ -53,22 +62,16 @@ Positions count from 0, and a range leaves out its `to`.
 | `blockers(limit)` | Returns the missing positions that the most tickets are waiting on, with their counts. An `:any_of` counts in every missing cell of its range. Ties go to the lower position. |
 | `get(position)`, `state(position)`, `size()` | Read the cells. A state is `:missing`, `:filled` or `:failed`. |
 | `reason(position)` | Returns a failed cell's reason, or none for any other position. |
-| `waiting_for(ticket)`, `waiting_count()` | Say what a ticket still waits for, and how many are waiting. |
+| `waiting_for(ticket)` | Returns the ticket's need just as it was registered, or none if the ticket isn't waiting here. To see what's left of that need, pass it to `progress`. |
+| `waiting_count()` | Returns the number of tickets that are waiting. |
 
 Repeating a write with an `==` value, or repeating a failure with any reason, does nothing. Any other
 change to a cell that's filled or failed is refused with a `WriteError`, and so is a position outside
 the array.
 
-So the values' type has to have `==`. A NaN isn't `==` to itself, and repeating a value that holds one
-is refused. To allow that, give your type an `equals` that compares the float's `bits()`.
-
-The array never blocks or calls back, so waking a reader is up to you. A ticket can be a Map's key.
-[tests/sharing.tests](tests/sharing.tests) shows how workers can share an array.
-
-Give each array its own id. Tickets are equal only if both id and number match, and they're ordered by
-id and then by number. A ticket with another id is never waiting here: `cancel` returns false and
-changes nothing, and `waiting_for` gives none. But arrays with the same id can't be told apart, and a
-copy keeps its original's id, so each of those takes the other's tickets for its own.
+A ticket can be a Map's key. Tickets are equal only if both id and number match, and they're ordered by
+id and then by number. A ticket with another id is never waiting here, so `cancel` returns false and
+changes nothing.
 
 ## Writing a run of cells
 
@@ -82,8 +85,6 @@ one call, so workers that share an array take its lock once.
 - If a position is outside the array, has failed or holds a different value, the whole run is refused
   and no cell is filled. The `WriteError` is the one that `write` gives at the lowest such position.
 - A run of no values is accepted at any position, and does nothing.
-
-The array takes the list. If you use it afterward, the call is given a copy.
 
 ## Asking about a need
 
@@ -103,6 +104,36 @@ needs, even if it's impossible, and is never below 0.
 Each `Failure` has a `position` and a `reason`. Once a need is met or impossible, its explanation
 never changes, so a job that's run again gets the same cells.
 
+## Limits
+
+- **An array's size is fixed** when you make it.
+- **Waking a reader is up to you,** since the array never blocks or calls back.
+- **Tasks that share an array need a lock.** [tests/sharing.tests](tests/sharing.tests) shows how.
+- **Each array needs its own id.** Arrays with the same id take each other's tickets for their own, so
+  a `cancel` on the wrong one can withdraw somebody else's ticket.
+- **A copy can settle the same tickets a second time.** It keeps its original's id and waiting tickets,
+  and can fill a missing cell with another value. Stet makes a copy without warning if you store an
+  array or pass it by `take`, and then use it again.
+- **Values are compared by `==`,** so their type has to have it. A NaN isn't `==` to itself, so a write
+  or a run that repeats one is refused. -0.0 is `==` to 0.0, so it counts as a repeat, and the cell keeps
+  its first value. To change either, give your type an `equals` that compares the float's `bits()`.
+- **A refused write or run drops the values that it was given,** even those of a run that weren't at
+  fault. If you use a value or a list after the call, Stet gives the call a copy, and you lose nothing.
+  But a value that can't be copied is gone, and its cleanup runs.
+- **One write or failure can visit every reader of a list or an `:any_of` that includes its cell,** and
+  settle none. That has taken 0.2 seconds with 100,000 such readers. So if you need all of some cells
+  that are side by side, use a `:range`.
+- **Now and then a call rebuilds a table,** on top of the costs under "Speed". That can be any call that
+  adds or ends tickets. It can also be one that visits an `:any_of`, though that never rebuilds a table
+  that holds ranges.
+- **A size or a limit must be from 0 to 2^56,** in `new`, `blockers` and `progress`. Any other number
+  panics in your own code, so for no limit, pass `size()`.
+- **Three things can stop a call.** Running out of memory is a panic, as in a `new` of an enormous size.
+  So is a `register` after 2^63 tickets have been issued. And if your own type's `==` panics or never
+  ends, so does a write or a run that compares with it.
+- **A program that says `must not panic` can't be released with this package.**
+  `must only panic explicitly` and `must terminate` both work.
+
 ## Speed
 
 With n cells and m waiting tickets, a write or a failure costs O(log n), plus O(log² n + log m) for
@@ -111,9 +142,8 @@ single call, however the ranges overlap and whatever the order of writing. Regis
 range also costs O(log² n + log m). [index/ranges.stet](index/ranges.stet) has that index.
 
 For the other needs, the bounds are over a ticket's whole life. An `:any_of` is visited O(log² n)
-times, and a list once for each position. [index/countdown.stet](index/countdown.stet) says how. One
-write can visit all such readers of its own cell and settle none, though it visits no readers of other
-cells. So if you need all of some cells that are side by side, use a `:range`.
+times, and a list once for each position. [index/countdown.stet](index/countdown.stet) says how. A
+write or a failure visits no readers of other cells.
 
 A run costs what its single writes would, plus one look at each of its cells and a sort of the tickets
 that it returns. It compares a value with a filled cell's only once.
@@ -125,9 +155,7 @@ position that they return. A list also costs that much for each position in it. 
 reasons that it returns.
 
 An array gives back a ticket's memory once that's settled or canceled. Its tables grow as tickets
-come, and shrink when they fall to a quarter of their peak. So now and then a call that adds or ends
-tickets rebuilds a table, on top of the costs above. So can a call that visits an `:any_of`, though
-never a table that holds ranges.
+come, and shrink when they fall to a quarter of their peak.
 
 In [bench/main.stet](bench/main.stet), filling a million cells takes under a second with no readers,
 up to 2 seconds with 100,000 readers of ranges, and 1 to 9 with as many of the other kinds.
@@ -136,6 +164,9 @@ half a second. An array of Ints takes 184 bytes a cell, apart from reasons. A wa
 about 1 KB for a range, 2 KB for a long `:any_of`, and 100 to 400 bytes a position for a list.
 
 ## What's proved
+
+The compiler proves the rules below for every input. They're about one array and one call at a time.
+They're checked for arrays of Int and of Text, and the laws in proved.stet for Text alone.
 
 - A filled cell never changes, and a failed one stays failed, with its first reason. A write is
   accepted exactly when its cell is missing or holds an equal value.
@@ -166,27 +197,14 @@ about 1 KB for a range, 2 KB for a long `:any_of`, and 100 to 400 bytes a positi
 - The array keeps no record of a ticket that's settled or canceled. That it also gives back the memory
   is only tested.
 - Every call ends, and none panics, whatever position, need or ticket it's given. The exceptions are
-  below.
+  under "Limits".
 
 [meaning.stet](meaning.stet) defines the claims' terms, and [proved.stet](proved.stet) has the laws
 about a series of calls.
 
-The proofs stop at these places:
-- They're about one array. A copy has the same tickets waiting, so it can settle them a second time,
-  and can fill a missing cell with another value. Stet makes a copy without warning if you store an
-  array or pass it by `take`, and then use it again.
-- They're about one call at a time, so tasks that share an array need a lock.
-- "Equal" means `==`. So repeating a write or a run that holds a NaN is refused.
-- They're checked for arrays of Int and of Text, and the laws in proved.stet for Text alone. If your own
-  type's `==` panics or never ends, so does a write or a run that compares with it.
-- The size given to `new`, and the limit given to `blockers` or `progress`, must be from 0 to 2^56. Any
-  other number panics in your own code, so for no limit, pass `size()`.
-- Running out of memory is a panic, as in a `new` of an enormous size. So is a `register` after 2^63
-  tickets have been issued.
-- A program that says `must not panic` can't be released with this package. `must only panic explicitly`
-  and `must terminate` both work.
-
 ## What's only tested
+
+Nothing about speed or memory use is proved. Tests check these things.
 
 | What | Where |
 |-|-|
@@ -195,5 +213,5 @@ The proofs stop at these places:
 | Every answer, including `waiting_count`, agrees with a plain model that checks every waiter. | [tests/model.tests](tests/model.tests) |
 | Workers that race through a lock each get the right answers. | [tests/sharing.tests](tests/sharing.tests) |
 | A million cells work, with every kind of need, cancels, late readers, both questions and a report after each change. So does one run that fills them all. | [test/](test/) |
-| A run takes floats, and values that can't be copied. | [tests/write_run.tests](tests/write_run.tests) |
-| How tickets compare, and the wording of each error. | [writeonce.tests](writeonce.tests) |
+| A run takes floats, and values that can't be copied. A refused write or run drops each of its values once. | [tests/write_run.tests](tests/write_run.tests) |
+| Tickets compare by id and then by number, and each error's message says what was wrong. | [writeonce.tests](writeonce.tests) |
