@@ -3,8 +3,8 @@
 part of writeonce
 
 // Writes the values to the cells from `first` up, and judges each as `write` does. If any is
-// refused, none is written, and the error is for the lowest. It returns all the tickets that the
-// run satisfies, in the order they were registered.
+// refused, none is written, they're all dropped, and the error is for the lowest. It returns all
+// the tickets that the run satisfies, in the order they were registered.
 pub fn WriteOnceArray.write_run<T: Owned + Equal>(
   edit self,
   first: Int,

@@ -133,7 +133,8 @@ pub fn WriteOnceArray.reason(self, position: Int) -> Str? {
 // The number of tickets that are waiting.
 pub fn WriteOnceArray.waiting_count(self) -> Size { @readers.waiting.size }
 
-// What a ticket is waiting for, or none if it's no longer waiting or is another array's.
+// A ticket's need, just as it was registered, or none if the ticket is no longer waiting or is
+// another array's.
 pub fn WriteOnceArray.waiting_for(self, ticket: Ticket) -> read Need? {
   if not @owns(ticket) { return none }
   (try @readers.waiting.get(ticket.number)).need
